@@ -1,0 +1,48 @@
+// Finds the jolts in a curve, which are the joins where its speed suddenly changes.
+//
+// Every point is a join. That includes the start and the finish, which join the motion to rest.
+import ./curve { Curve, Point, Slope }
+
+pub type Milliseconds = Int where 50 <= it <= 10_000, "Choose from 50 to 10,000 ms."
+
+// Speeds are in percent of the way per second, so a shorter animation has harder jolts.
+pub type JoltLimit = Int where 0 <= it <= 10_000, "Choose from 0 to 10,000 %/s."
+
+// `before` and `after` are the speeds on the two sides, to the nearest whole number. `jump` is
+// their difference, rounded up so that a flagged join never seems to be within the limit.
+pub data Join { before: Int, after: Int, jump: Int, is_flagged: Bool }
+
+// The exact speed at a slope is `100 * slope / duration`, so this multiplies through by the
+// duration.
+spec fn speeds_differ_by_more(point: Point, duration: Int, limit: Int) -> Bool {
+  (before, after) = (100 * point.arriving.slope, 100 * point.leaving.slope)
+  after - before > limit * duration or before - after > limit * duration
+}
+
+// Returns a join for each of the curve's points, in their order.
+pub fn find(curve: Curve, duration: Milliseconds, limit: JoltLimit) -> List<Join> {
+  claim result.size == curve.points.size
+  claim every i, point in curve.points {
+    result[i].is_flagged == speeds_differ_by_more(point, duration, limit)
+  }
+
+  // The figure beside a flag never contradicts it, and a point that's kept smooth is never flagged.
+  claim every join in result { join.is_flagged == (join.jump > limit) }
+  claim every i, point in curve.points { not (point.is_linked and result[i].is_flagged) }
+
+  curve.points.map(point => measure(point, duration, limit))
+}
+
+fn measure(point: Point, duration: Milliseconds, limit: JoltLimit) -> Join {
+  jump = ((point.leaving.slope - point.arriving.slope).abs() * 100).ceil_div(duration)
+  Join {
+    before: speed(point.arriving.slope, duration),
+    after: speed(point.leaving.slope, duration),
+    jump,
+    is_flagged: jump > limit,
+  }
+}
+
+fn speed(slope: Slope, duration: Milliseconds) -> Int {
+  (slope * 100 + duration / 2).floor_div(duration)
+}
