@@ -1,0 +1,91 @@
+// The movement that a curve describes, and what can be measured about it. Times and progress are
+// fractions of the whole, and a speed of 1.0 goes the whole way in the whole time.
+import ./cubic { Cubic }
+import ./curve { Curve, Point }
+import ./spot { Spot }
+
+// A curve that just touches a level mustn't seem to cross it because of a rounding error.
+const rounding_allowance = 1e-9
+
+pub data Segment { time: Cubic, progress: Cubic }
+
+pub fn Segment.new(from: Point, to: Point) -> Segment {
+  (a, b) = (Spot.of_point(from), Spot.of_handle(from, :leaving))
+  (c, d) = (Spot.of_handle(to, :arriving), Spot.of_point(to))
+  Segment {
+    time: Cubic.bezier(a.time, b.time, c.time, d.time),
+    progress: Cubic.bezier(a.progress, b.progress, c.progress, d.progress),
+  }
+}
+
+pub fn Segment.spot(self, u: F64) -> Spot { Spot { time: @time.at(u), progress: @progress.at(u) } }
+
+// No handle has zero reach or spans its whole segment, so time's rate is never zero.
+pub fn Segment.speed(self, u: F64) -> F64 { @progress.rate(u) / @time.rate(u) }
+
+pub data Reading { time: F64, speed: F64 }
+
+pub type Motion { pub readonly segments: List<Segment> }
+
+pub fn Motion.new(curve: Curve) -> Motion {
+  points = curve.points
+  Motion { segments: List.filled_by(points.size - 1, i => Segment(points[i], points[i + 1])) }
+}
+
+// Returns which segment a time is in, and how far along it.
+pub fn Motion.locate(self, time: F64) -> (Int, F64) {
+  index = @segments[1..].count(segment => segment.time.at(0.0) <= time)
+  (index, @segments[index].time.solve(time))
+}
+
+pub fn Motion.progress_at(self, time: F64) -> F64 {
+  (index, u) = @locate(time)
+  @segments[index].progress.at(u)
+}
+
+pub fn Motion.speed_at(self, time: F64) -> F64 {
+  (index, u) = @locate(time)
+  @segments[index].speed(u)
+}
+
+// Returns the highest spot, or none if the motion never goes past its target.
+pub fn Motion.overshoot(self) -> Spot? {
+  var peak: Spot? = none
+  for segment in @segments {
+    for u in segment.progress.extremes() {
+      spot = segment.spot(u)
+      if spot.progress > (peak?.progress else 1.0) + rounding_allowance { peak = spot }
+    }
+  }
+
+  peak
+}
+
+// Returns the time from which the motion stays within `band` of its target.
+pub fn Motion.settling_time(self, band: F64) -> F64 {
+  for segment in reverse @segments {
+    places = segment.progress.extremes()
+    for i in reverse 1..places.size {
+      miss = segment.progress.at(places[i - 1]) - 1.0
+      if miss.abs() <= band + rounding_allowance { continue }
+      edge = 1.0 + band.copysign(miss)
+      return segment.time.at(segment.progress.solve(edge, from: places[i - 1], to: places[i]))
+    }
+  }
+
+  0.0
+}
+
+// Returns the speed at many times, in order. They include every peak and both sides of every join.
+pub fn Motion.speeds(self) -> List<Reading> {
+  @segments.flat_map(segment => {
+    evenly = List.filled_by(59, i => F64(i + 1) / 60.0)
+    places = (evenly + segment.progress.rate_extremes(segment.time)).sorted()
+    places.map(u => Reading { time: segment.time.at(u), speed: segment.speed(u) })
+  })
+}
+
+// Returns the fastest reading in either direction.
+pub fn Motion.top_speed(self) -> Reading {
+  @speeds().max_by(reading => reading.speed.abs()) else panic("a curve has a segment")
+}
