@@ -26,6 +26,7 @@ pub fn Segment.speed(self, u: F64) -> F64 { @progress.rate(u) / @time.rate(u) }
 pub data Reading { time: F64, speed: F64 }
 
 pub type Motion { pub readonly segments: List<Segment> }
+  claim @segments.size >= 1
 
 pub fn Motion.new(curve: Curve) -> Motion {
   points = curve.points
@@ -88,4 +89,24 @@ pub fn Motion.speeds(self) -> List<Reading> {
 // Returns the fastest reading in either direction.
 pub fn Motion.top_speed(self) -> Reading {
   @speeds().max_by(reading => reading.speed.abs()) else panic("a curve has a segment")
+}
+
+// Returns the most that a straight line differs from the motion at any one time. Along a segment
+// that difference is itself a cubic, so its peaks are solved for, and none can hide between
+// samples.
+pub fn Motion.gap_from_line(self, from: Spot, to: Spot) -> F64 {
+  slope = from.slope_to(to)
+  intercept = from.progress - slope * from.time
+  ((first, first_u), (last, last_u)) = (@locate(from.time), @locate(to.time))
+  var widest = 0.0
+  for index in first..=last {
+    height = @segments[index].progress.minus(@segments[index].time, slope)
+    start = if index == first { first_u } else { 0.0 }
+    end = if index == last { last_u } else { 1.0 }
+    for u in height.extremes(from: start, to: end) {
+      widest = max(widest, (height.at(u) - intercept).abs())
+    }
+  }
+
+  widest
 }

@@ -25,3 +25,7 @@ pub fn Spot.of_handle(point: Point, side: Side) -> Spot {
 pub fn Spot.moved(self, later: F64, higher: F64) -> Spot {
   Spot { time: @time + later, progress: @progress + higher }
 }
+
+pub fn Spot.slope_to(self, other: Spot) -> F64 {
+  (other.progress - @progress) / (other.time - @time)
+}

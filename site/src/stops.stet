@@ -1,0 +1,114 @@
+// Turns a motion into a short list of stops, with a straight line from each to the next.
+import ./motion { Motion }
+import ./spot { Spot, from_thousandths }
+
+// A stop is counted in the last decimal places that are exported, so the line that's measured
+// against the curve is exactly the one that a browser will play.
+pub const full_time = 1_000_000
+pub const full_progress = 10_000
+
+// How far a line may stray from the curve, in thousandths of the way.
+pub type Tolerance = Int where 1 <= it <= 50
+
+pub data Stop { time: Int, progress: Int }
+
+const first_stop = Stop { time: 0, progress: 0 }
+const last_stop = Stop { time: full_time, progress: full_progress }
+
+pub type Stops { pub readonly list: List<Stop> }
+  // They start at exactly zero and end at exactly one, and their times only go forward.
+  claim @list.size >= 2 and @list[0] == first_stop and @list[@list.size - 1] == last_stop
+  claim every i in 1..@list.size { @list[i - 1].time < @list[i].time }
+
+pub fn Stops.following(motion: Motion, tolerance: Tolerance) -> Stops {
+  claim every i in 1..result.list.size {
+    is_allowed(motion, result.list[i - 1], result.list[i], tolerance)
+  }
+
+  var list: List<Stop> = [first_stop], latest = first_stop
+  while latest.time < full_time {
+    invariant list.size >= 1 and list[0] == first_stop and list[list.size - 1] == latest
+    invariant latest.time < full_time or latest == last_stop
+    invariant every i in 1..list.size {
+      list[i - 1].time < list[i].time and is_allowed(motion, list[i - 1], list[i], tolerance)
+    }
+
+    latest = next_stop(motion, latest, tolerance)
+    list.push(latest)
+  }
+
+  Stops { list }
+}
+
+// A line that lasts a millionth of the time can't be divided. A curve's limits on slope and reach
+// keep it from bending much in so short a time, which the tests try on the sharpest curves.
+spec fn is_allowed(motion: Motion, from: Stop, to: Stop, tolerance: Tolerance) -> Bool {
+  is_close(motion, from, to, tolerance) or to.time == from.time + 1
+}
+
+// Finds the farthest stop that one line can reach. It tries whole percents first, and only adds a
+// decimal place while that could lengthen the line by a good part.
+fn next_stop(motion: Motion, from: Stop, tolerance: Tolerance) -> Stop {
+  require from.time < full_time
+  claim from.time < result.time and (result.time < full_time or result == last_stop)
+  claim is_allowed(motion, from, result, tolerance)
+
+  var best = stop_at(motion, from.time + 1, tolerance), limit = full_time
+  for stride in [10_000, 1000, 100, 10, 1] {
+    invariant from.time < best.time and (best.time < full_time or best == last_stop)
+    invariant is_allowed(motion, from, best, tolerance)
+
+    for count in reverse best.time / stride..=limit / stride {
+      invariant from.time < best.time and (best.time < full_time or best == last_stop)
+      invariant is_allowed(motion, from, best, tolerance)
+
+      stop = stop_at(motion, count * stride, tolerance)
+      if stop.time > best.time and is_close(motion, from, stop, tolerance) {
+        best = stop
+        break
+      }
+    }
+
+    if best.time - from.time >= 10 * stride { break }
+    limit = best.time + stride
+  }
+
+  best
+}
+
+fn stop_at(motion: Motion, time: Int, tolerance: Tolerance) -> Stop {
+  if time >= full_time { return last_stop }
+
+  // Three decimal places are enough, unless rounding to them would use up much of the tolerance.
+  places = if tolerance < 5 { 4 } else { 3 }
+  progress = motion.progress_at(F64(time) / F64(full_time)).round_to(places)
+  Stop {
+    time,
+    progress: (progress * F64(full_progress)).round().to_int() else panic("progress is finite"),
+  }
+}
+
+pub fn Stop.spot(self) -> Spot {
+  Spot { time: F64(@time) / F64(full_time), progress: F64(@progress) / F64(full_progress) }
+}
+
+fn is_close(motion: Motion, from: Stop, to: Stop, tolerance: Tolerance) -> Bool {
+  motion.gap_from_line(from.spot(), to.spot()) <= from_thousandths(tolerance)
+}
+
+// Returns the most that the lines stray from the motion at any time.
+pub fn Stops.widest_gap(self, motion: Motion) -> F64 {
+  var widest = 0.0
+  for i in 1..@list.size {
+    widest = max(widest, motion.gap_from_line(@list[i - 1].spot(), @list[i].spot()))
+  }
+
+  widest
+}
+
+// Returns the progress that a browser would show at a time.
+pub fn Stops.progress_at(self, time: F64) -> F64 {
+  passed = @list[1..@list.size - 1].count(stop => stop.spot().time <= time)
+  (from, to) = (@list[passed].spot(), @list[passed + 1].spot())
+  from.progress + (time - from.time) * from.slope_to(to)
+}
