@@ -1,0 +1,21 @@
+// Numbers as the page prints them.
+
+// Rounds to some decimal places, and leaves off any zeros at the end.
+pub fn short(number: F64, places: Int) -> Text {
+  var text = number.to_fixed(places)
+  while text.has('.') and (text.ends_with("0") or text.ends_with(".")) {
+    text.truncate(text.size - 1)
+  }
+
+  if text == "-0" { "0" } else { text }
+}
+
+pub fn percent(fraction: F64, places: Int = 1) -> Text { "{short(fraction * 100.0, places)}%" }
+
+// Prints a time that's a fraction of the whole duration.
+pub fn milliseconds(time: F64, duration: Int) -> Text { "{short(time * F64(duration), 0)} ms" }
+
+expect [100.0, 1.5, 0.126, -0.001, -20.0].map(n => short(n, 2))
+  == ["100", "1.5", "0.13", "0", "-20"]
+
+expect percent(1.18) == "118%" and milliseconds(0.25, 600) == "150 ms"

@@ -1,0 +1,10 @@
+.grid, .drawing { position: absolute; inset: 0; width: 100%; height: 100%; overflow: visible; pointer-events: none }
+
+.level, .moment { position: absolute; background: color-mix(in srgb, var(--border) 70%, transparent) }
+.level { inset-inline: 0; height: 1px }
+.level.zero { background: color-mix(in srgb, var(--muted-foreground) 60%, transparent) }
+.moment { inset-block: 0; width: 1px }
+
+.grid span { position: absolute; color: var(--muted-foreground); font-size: 11px; white-space: nowrap }
+.level span { right: calc(100% + 12px); translate: 0 -50% }
+.moment span { top: calc(100% + 6px); translate: -50% 0 }

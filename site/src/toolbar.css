@@ -1,0 +1,15 @@
+.toolbar { display: flex; flex-wrap: wrap; align-items: center; gap: 8px 24px }
+
+h1 { font-size: 18px; letter-spacing: -0.02em; white-space: nowrap }
+h1 span { color: var(--curve) }
+
+.presets { display: flex; gap: 2px; padding: 3px; overflow-x: auto }
+.presets button { flex: none; padding-inline: 10px }
+.presets [aria-pressed=true] { background: var(--card); box-shadow: 0 0 0 1px var(--curve) }
+.presets svg { width: 24px; height: 22px; overflow: visible }
+.presets path { fill: none; stroke: var(--curve); stroke-width: 1.75; stroke-linecap: round; vector-effect: non-scaling-stroke }
+
+@media (width < 1240px) {
+  .toolbar { column-gap: 8px }
+  .presets { order: 1; width: 100% }
+}

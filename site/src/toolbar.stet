@@ -1,0 +1,27 @@
+import ./paths
+import ./presets { Preset }
+import ./workshop
+
+pub view Toolbar() {
+  <header class="toolbar">
+    <h1>"Easing Curve " <span>"Workshop"</span></h1>
+    <div class="presets" role="group" aria-label="Start from">
+      for preset in Preset.all {
+        <PresetButton preset={preset}/>
+      }
+    </div>
+  </header>
+}
+
+view PresetButton(preset: Preset) {
+  <button
+    class="ghost"
+    aria-pressed={workshop.curve == preset.curve()}
+    on.click={workshop.start_from(preset)}
+  >
+    <svg viewBox="0 -1350 1000 1550" preserveAspectRatio="none" aria-hidden="true">
+      <path d={paths.of_curve(preset.curve())}/>
+    </svg>
+    {preset.label}
+  </button>
+}
