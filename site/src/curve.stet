@@ -28,6 +28,10 @@ pub const at_rest = Handle { reach: 1, slope: 0 }
 
 pub type Side = arriving | leaving
 
+pub fn Side.opposite(self) -> Side {
+  if self == :arriving { :leaving } else { :arriving }
+}
+
 // The handles of a linked point turn together.
 pub data Point {
   time: Time,
