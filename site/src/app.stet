@@ -1,8 +1,9 @@
 import ./editor { Editor }
 import ./toolbar { Toolbar }
+import ./workshop
 
 view Page() {
-  <div class="workshop">
+  <div class="workshop" on.keydown.escape={workshop.cancel_drag()}>
     <Toolbar/>
     <main>
       <Editor/>

@@ -1,16 +1,22 @@
 // The graph of progress against time.
+import ./curve { Point, Side }
 import ./figures
 import ./graph { Drawing, Grid }
+import ./grip { Grip }
+import ./knob { Knob }
 import ./paths
 import ./scale { Scale }
+import ./spot { Spot }
 import ./workshop
 
 pub view Editor() {
+  // The scale follows the design and not the drag, so the graph holds still under the pointer.
   live scale = Scale.of_curve(workshop.design.curve)
 
   <section class="editor card" aria-label="Curve">
     <header>
       <h2>"Progress"</h2>
+      <p class="hint">"Drag the points and their handles."</p>
     </header>
     <div class="plot" id="curve-plot">
       <Grid scale={@scale}>
@@ -19,7 +25,26 @@ pub view Editor() {
       <Drawing scale={@scale} label="Progress against time">
         <path class="target" d="M0,-1000 H1000"/>
         <path class="curve" d={paths.of_curve(workshop.curve)}/>
+        for index, point in workshop.curve.points key index {
+          <path class="arms" class.selected={index == workshop.selected} d={arms(index, point)}/>
+        }
       </Drawing>
+      for index, point in workshop.curve.points key index {
+        <Knob grip={Grip { index }} spot={Spot.of_point(point)} scale={@scale}/>
+        for side in sides(index) {
+          <Knob grip={Grip { index, side }} spot={Spot.of_handle(point, side)} scale={@scale}/>
+        }
+      }
     </div>
   </section>
+}
+
+fn sides(index: Int) -> List<Side> {
+  Side.all.filter(side => workshop.curve.has_handle(index, side))
+}
+
+fn arms(index: Int, point: Point) -> Text {
+  sides(index)
+    .map(side => paths.through([Spot.of_point(point), Spot.of_handle(point, side)]))
+    .join(" ")
 }

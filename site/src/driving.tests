@@ -1,0 +1,31 @@
+// What the page tests share.
+import test_tabs { BrowserTab, css }
+
+pub const panel_path =
+  "M0,0 C140,0 180,-1180 400,-1180 C490,-1180 590,-1039 680,-940 C760,-988 840,-1000 1000,-1000"
+
+pub const ease_path = "M0,0 C420,0 580,-1000 1000,-1000"
+
+pub fn drawn_curve(tab: BrowserTab) -> Text { path(tab, ".curve") }
+
+pub fn path(tab: BrowserTab, selector: Str) -> Text {
+  tab.attribute(css(selector), "d") else panic("{selector} has no path")
+}
+
+// Returns the pixel for a place on the curve's graph, while that runs from -25% to 125%.
+pub fn pixel(tab: BrowserTab, time: F64, progress: F64) -> (F64, F64) {
+  plot = tab.bounding_box(css("#curve-plot"))
+  (time * plot.width, (1.25 - progress) / 1.5 * plot.height)
+}
+
+pub fn point_at(tab: BrowserTab, time: F64, progress: F64) {
+  (x, y) = pixel(tab, time, progress)
+  tab.point_at(css("#curve-plot"), x, y)
+}
+
+// Drags a knob, and doesn't let go.
+pub fn pull(tab: BrowserTab, knob: Str, time: F64, progress: F64) {
+  tab.hover(knob)
+  tab.pointer_down()
+  point_at(tab, time, progress)
+}

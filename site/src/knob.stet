@@ -1,0 +1,77 @@
+// A point or a handle on the graph, which the pointer or the arrow keys can move.
+import page
+import ./drag { Pointer }
+import ./grip { Grip }
+import ./scale { Scale, percent_from_left }
+import ./spot { Spot }
+import ./workshop
+
+// The pointer that began the drag. Any other finger is ignored until it ends.
+var pointer_id = 0
+
+// A button that's let go in another window may never be reported.
+task cancel_on_blur {
+  run while workshop.is_dragging
+
+  await Window.wait_for(["blur"])
+  workshop.cancel_drag()
+}
+
+pub view Knob(grip: Grip, spot: Spot, scale: Scale) {
+  <button
+    class="plain knob"
+    class.point={grip.side is none}
+    class.handle={grip.side is not none}
+    class.pinned={grip.side is none and not workshop.curve.is_inner(grip.index)}
+    class.selected={grip.index == workshop.selected}
+    aria-label={label(grip)}
+    style.left="{percent_from_left(spot.time)}%"
+    style.top="{scale.percent_from_top(spot.progress)}%"
+    on.focus={workshop.select(grip.index)}
+    on.keydown={press_key(grip, event)}
+    on.pointerdown={take_hold(grip, event)}
+    on.pointermove={if is_holding(event) and on_plot(event) is some(at) { workshop.drag_to(at) }}
+    on.pointerup={if is_holding(event) { workshop.end_drag() }}
+    on.pointercancel={if is_holding(event) { workshop.cancel_drag() }}
+  ></button>
+}
+
+fn label(grip: Grip) -> Text {
+  match grip.side {
+    none => "Point {grip.index + 1}"
+    some(:arriving) => "Handle before point {grip.index + 1}"
+    some(:leaving) => "Handle after point {grip.index + 1}"
+  }
+}
+
+fn take_hold(grip: Grip, event: PointerEvent) {
+  if event.button != 0 or (workshop.is_dragging and event.id != @pointer_id) { return }
+  @pointer_id = event.id
+  workshop.begin_drag(grip, on_plot(event) else return)
+}
+
+fn is_holding(event: PointerEvent) -> Bool { workshop.is_dragging and event.id == @pointer_id }
+
+fn on_plot(event: PointerEvent) -> Pointer? {
+  plot = try page.rect("#curve-plot")
+  if plot.width == 0.0 or plot.height == 0.0 { return none }
+  Pointer {
+    x: event.client_x - plot.x,
+    y: event.client_y - plot.y,
+    width: plot.width,
+    height: plot.height,
+  }
+}
+
+fn press_key(grip: Grip, event: KeyEvent) {
+  step = if event.shift { 0.05 } else { 0.005 }
+  match event.key {
+    "ArrowLeft" => workshop.nudge(grip, -step, 0.0)
+    "ArrowRight" => workshop.nudge(grip, step, 0.0)
+    "ArrowUp" => workshop.nudge(grip, 0.0, step)
+    "ArrowDown" => workshop.nudge(grip, 0.0, -step)
+    else => return
+  }
+
+  event.prevent_default()
+}

@@ -1,0 +1,75 @@
+import test_tabs { BrowserTab, css, open_blank_tab, open_tab }
+import ./driving { drawn_curve, panel_path, pixel, point_at, pull }
+
+with test_tabs
+
+fn is_within_a_pixel(tab: BrowserTab, knob: Str, time: F64, progress: F64) -> Bool {
+  (plot, box) = (tab.bounding_box(css("#curve-plot")), tab.bounding_box(knob))
+  (x, y) = pixel(tab, time, progress)
+  (box.x + box.width / 2.0).is_near(plot.x + x, 1.0)
+    and (box.y + box.height / 2.0).is_near(plot.y + y, 1.0)
+}
+
+test "a point or a handle follows the pointer, and stays where it's dropped" {
+  tab = open_tab("/")
+  knob = each("Point 2", "Handle before point 2", "Handle after point 1")
+  pull(tab, knob, 0.3, 0.6)
+  expect is_within_a_pixel(tab, knob, 0.3, 0.6) and drawn_curve(tab) != panel_path
+  held = drawn_curve(tab)
+  tab.pointer_up()
+  point_at(tab, 0.31, 0.61)
+  expect drawn_curve(tab) == held
+}
+
+test "a handle that's dragged past the next point stops short of it" {
+  tab = open_tab("/")
+  pull(tab, "Handle after point 1", 0.9, 0.0)
+  tab.pointer_up()
+  expect drawn_curve(tab) == panel_path.replace("C140,0", "C399,0")
+}
+
+test "the graph makes room once a point is dropped at its edge" {
+  tab = open_tab("/")
+  pull(tab, "Point 2", 0.4, 1.3)
+  expect tab.texts(css(".editor .level")).last() == "125%"
+  tab.pointer_up()
+  expect tab.texts(css(".editor .level")).last() == "150%"
+}
+
+test "Escape abandons a drag" {
+  tab = open_tab("/")
+  pull(tab, "Point 2", 0.3, 0.6)
+  tab.press("escape")
+  point_at(tab, 0.2, 0.2)
+  tab.pointer_up()
+  expect drawn_curve(tab) == panel_path
+}
+
+test "a second finger is ignored, and a canceled touch changes nothing" {
+  tab = open_blank_tab()
+  tab.add_touch_screen()
+  tab.visit("/")
+  (peak, middle, dip) = (pixel(tab, 0.4, 1.18), pixel(tab, 0.3, 0.6), pixel(tab, 0.68, 0.94))
+  tab.finger_down(css("#curve-plot"), peak.0, peak.1)
+  tab.finger_move(css("#curve-plot"), middle.0, middle.1)
+  held = drawn_curve(tab)
+  tab.finger_down(css("#curve-plot"), dip.0, dip.1, finger: 2)
+  tab.finger_move(css("#curve-plot"), dip.0, dip.1 + 50.0, finger: 2)
+  tab.finger_up(finger: 2)
+  expect drawn_curve(tab) == held and held != panel_path
+  tab.cancel_touch()
+  expect drawn_curve(tab) == panel_path
+}
+
+test "the arrow keys move a knob, and further with Shift" {
+  tab = open_tab("/")
+  tab.click("Ease")
+  for key in ["shift+up", "down", "shift+left", "right"] {
+    tab.press_in("Handle after point 1", key)
+  }
+
+  tab.press_in("Point 2", "down")
+
+  // A slope is rounded to thousandths at each press, so the tip ends a hair below 4.5%.
+  expect drawn_curve(tab) == "M0,0 C375,-44.63 580,-1000 1000,-1000"
+}
