@@ -100,10 +100,11 @@ pub fn Curve.has_handle(self, index: Int, side: Side) -> Bool {
   }
 }
 
-fn Handle.shortened(self, width: Int) -> Handle {
-  require width >= min_gap
+// Returns the nearest handle that's allowed in a segment of this width.
+pub fn Handle.within(width: Int, reach: Int, slope: Int) -> Handle {
+  require min_gap <= width <= whole
 
-  Handle { reach: min(@reach, width - 1), slope: @slope }
+  Handle { reach: reach.clamp(1, width - 1), slope: slope.clamp(-max_slope, max_slope) }
 }
 
 // Moves a point as near to a place as its neighbors allow. The start and the finish never move.
@@ -130,8 +131,8 @@ pub fn Curve.move_point(edit self, index: Int, time: Int, progress: Int) {
 
 fn fit_handles(edit from: Point, edit to: Point) {
   width = to.time - from.time
-  from.leaving = from.leaving.shortened(width)
-  to.arriving = to.arriving.shortened(width)
+  from.leaving = Handle.within(width, from.leaving.reach, from.leaving.slope)
+  to.arriving = Handle.within(width, to.arriving.reach, to.arriving.slope)
 }
 
 // Gives a handle the nearest reach and slope that it may have. At a linked point, the other handle
@@ -148,7 +149,7 @@ pub fn Curve.set_handle(edit self, index: Int, side: Side, reach: Int, slope: In
   var point = @points[index]
   neighbor = @points[if side == :arriving { index - 1 } else { index + 1 }]
   width = (neighbor.time - point.time).abs()
-  handle = Handle { reach: reach.clamp(1, width - 1), slope: slope.clamp(-max_slope, max_slope) }
+  handle = Handle.within(width, reach, slope)
   match side {
     :arriving => point.arriving = handle
     :leaving => point.leaving = handle
@@ -161,4 +162,33 @@ pub fn Curve.set_handle(edit self, index: Int, side: Side, reach: Int, slope: In
 fn Point.turn_to(edit self, slope: Slope) {
   @arriving.slope = slope
   @leaving.slope = slope
+}
+
+// Gives a join the same speed on both sides. The start and the finish have to match rest.
+pub fn Curve.smooth(edit self, index: Int) {
+  require 0 <= index < @points.size
+  claim @points.size == old @points.size
+  claim @points[index].arriving.slope == @points[index].leaving.slope
+
+  var point = @points[index]
+  point.is_linked = @is_inner(index)
+  point.turn_to(if point.is_linked { point.slope_between_tips() } else { 0 })
+  @points[index] = point
+}
+
+fn Point.slope_between_tips(self) -> Slope {
+  rise = @arriving.reach * @arriving.slope + @leaving.reach * @leaving.slope
+  rise / (@arriving.reach + @leaving.reach)
+}
+
+// Lets a point's handles turn separately.
+pub fn Curve.unlink(edit self, index: Int) {
+  require 0 <= index < @points.size
+
+  @points[index].is_linked = false
+}
+
+// The start and the finish are never removed.
+pub fn Curve.remove_point(edit self, index: Int) {
+  if @is_inner(index) { _ = @points.remove(index) }
 }

@@ -50,3 +50,19 @@ test "linked handles turn together" {
   curve.set_handle(1, :leaving, 50, -750)
   expect curve.points[1].arriving == Handle { reach: 200, slope: -750 }
 }
+
+test "smoothing lines a corner up with its handles' tips, and brings an end to rest" {
+  var curve = three_points()
+  curve.set_handle(1, :leaving, 100, -400)
+  curve.smooth(1)
+  curve.smooth(2)
+  expect curve.points[1].is_linked and curve.points[1].leaving == Handle { reach: 100, slope: 200 }
+  expect curve.points[2].arriving == Handle { reach: 200, slope: 0 }
+}
+
+test "only an inner point can be removed" {
+  var curve = three_points()
+  for index in [2, 0, 1, 1] { curve.remove_point(index) }
+
+  expect curve.points.map(point => point.time) == [0, 1000]
+}

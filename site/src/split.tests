@@ -1,0 +1,34 @@
+import ./curve { Time }
+import ./joins
+import ./motion { Motion }
+import ./presets { Preset }
+import ./samples { Tug, traced, tugged }
+
+test "a new point leaves a preset's shape as it was, to a fifth of a percent" {
+  shape = each(Preset.all).curve()
+  time = each(50, 333, 500, 900)
+  (divided, index) = at_time(shape, time)
+  expect divided.points[index].time == time
+  motion = Motion(divided)
+  expect traced(shape, 50).all(spot => motion.progress_at(spot.0).is_near(spot.1, 0.002))
+}
+
+test "a new point never makes or changes a jolt" (preset: Preset, tugs: List<Tug>, time: Time) {
+  shape = tugged(preset, tugs)
+  if shape.points.any(point => (point.time - time).abs() < 10) {
+    expect at_time(shape, time) fails Refusal.crowded
+    return
+  }
+
+  (divided, index) = at_time(shape, time)
+  var expected = joins.find(shape, 100, 0).map(join => join.jump)
+  expected.insert(index, 0)
+  expect joins.find(divided, 100, 0).map(join => join.jump) == expected
+}
+
+test "a full curve takes no more points" {
+  var shape = Preset.ease.curve()
+  for _ in 0..22 { shape = at_time(shape, middle_of_widest_segment(shape)).0 }
+
+  expect at_time(shape, middle_of_widest_segment(shape)) fails Refusal.full
+}
