@@ -1,3 +1,5 @@
+import widgets/toasts
+import widgets/tooltips
 import ./editor { Editor }
 import ./toolbar { Toolbar }
 import ./workshop
@@ -8,5 +10,7 @@ view Page() {
     <main>
       <Editor/>
     </main>
+    <toasts.ToastList/>
+    <tooltips.Tooltips/>
   </div>
 }

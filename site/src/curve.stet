@@ -93,6 +93,10 @@ pub fn Curve.through(points: [Point]) -> Curve? {
 // Whether there's a point at this index, other than the start and the finish.
 pub fn Curve.is_inner(self, index: Int) -> Bool { 0 < index < @points.size - 1 }
 
+pub fn Curve.name_of(self, index: Int) -> Text {
+  if @is_inner(index) { "Point {index + 1}" } else if index == 0 { "Start" } else { "Finish" }
+}
+
 pub fn Curve.has_handle(self, index: Int, side: Side) -> Bool {
   match side {
     :arriving => 0 < index < @points.size

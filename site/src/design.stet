@@ -12,3 +12,6 @@ pub data Design {
 }
 
 pub fn Design.first() -> Design { Design { curve: Preset.panel.curve() } }
+
+// The speed that goes the whole way in the whole time, in percent per second.
+pub fn Design.steady_speed(self) -> F64 { 100_000.0 / F64(@duration) }

@@ -14,9 +14,9 @@ pub data Pointer { x: F64, y: F64, width: F64, height: F64 }
 
 pub type Drag {
   original: Curve,
-  grip: Grip,
   pressed_at: Pointer,
-  has_moved: Bool = false,
+  pub readonly grip: Grip,
+  pub readonly has_moved: Bool = false,
   pub readonly curve: Curve,
 }
 

@@ -29,3 +29,8 @@ pub fn pull(tab: BrowserTab, knob: Str, time: F64, progress: F64) {
   tab.pointer_down()
   point_at(tab, time, progress)
 }
+
+pub fn enter(tab: BrowserTab, field: Str, text: Str) {
+  tab.type(field, text)
+  tab.press_in(field, "enter")
+}

@@ -3,10 +3,11 @@ import ./curve { Point, Side }
 import ./figures
 import ./graph { Drawing, Grid }
 import ./grip { Grip }
+import ./inspector { Inspector }
 import ./knob { Knob }
 import ./paths
 import ./scale { Scale }
-import ./spot { Spot }
+import ./spot { Spot, to_thousandths }
 import ./workshop
 
 pub view Editor() {
@@ -16,9 +17,9 @@ pub view Editor() {
   <section class="editor card" aria-label="Curve">
     <header>
       <h2>"Progress"</h2>
-      <p class="hint">"Drag the points and their handles."</p>
+      <p class="hint">"Drag the points and handles. Double-click to add a point."</p>
     </header>
-    <div class="plot" id="curve-plot">
+    <div class="plot" id="curve-plot" on.dblclick={add_point_under(event)}>
       <Grid scale={@scale}>
         view unit_label(progress) { {figures.percent(progress)} }
       </Grid>
@@ -36,7 +37,12 @@ pub view Editor() {
         }
       }
     </div>
+    <Inspector/>
   </section>
+}
+
+fn add_point_under(event: PointerEvent) {
+  if event.target_is_self { workshop.add_point(to_thousandths(event.x / event.width)) }
 }
 
 fn sides(index: Int) -> List<Side> {

@@ -43,6 +43,6 @@ fn measure(point: Point, duration: Milliseconds, limit: JoltLimit) -> Join {
   }
 }
 
-fn speed(slope: Slope, duration: Milliseconds) -> Int {
+pub fn speed(slope: Slope, duration: Milliseconds) -> Int {
   (slope * 100 + duration / 2).floor_div(duration)
 }

@@ -28,6 +28,7 @@ pub view Knob(grip: Grip, spot: Spot, scale: Scale) {
     style.left="{percent_from_left(spot.time)}%"
     style.top="{scale.percent_from_top(spot.progress)}%"
     on.focus={workshop.select(grip.index)}
+    on.click={workshop.select(grip.index)}
     on.keydown={press_key(grip, event)}
     on.pointerdown={take_hold(grip, event)}
     on.pointermove={if is_holding(event) and on_plot(event) is some(at) { workshop.drag_to(at) }}

@@ -1,10 +1,12 @@
 // The design that's being worked on, and what follows from it.
+import widgets/toasts
 import ./curve { Curve }
 import ./design { Design }
 import ./drag { Drag, Pointer }
 import ./grip { Grip }
 import ./motion { Motion }
 import ./presets { Preset }
+import ./split
 
 pub var design = Design.first()
 
@@ -24,25 +26,42 @@ fn change(next: Design) {
   @design = next
 }
 
-pub fn reshape(next: Curve) { change(Design { ..@design, curve: next }) }
+fn set_curve(next: Curve) { change(Design { ..@design, curve: next }) }
 
-pub fn start_from(preset: Preset) { reshape(preset.curve()) }
+pub fn reshape(make_change: fn(edit Curve)) {
+  var next = copy @curve
+  make_change(edit next)
+  set_curve(next)
+}
+
+pub fn start_from(preset: Preset) { set_curve(preset.curve()) }
 
 pub fn select(index: Int) { @chosen_index = index }
 
+pub fn add_point(time: Int) {
+  (next, index) = split.at_time(@curve, time) catch refusal { return toasts.show(refusal.message) }
+  set_curve(next)
+  @chosen_index = index
+}
+
+pub fn remove_point() { reshape(it => it.remove_point(@selected)) }
+
+pub fn smooth(index: Int) { reshape(it => it.smooth(index)) }
+
 pub fn nudge(grip: Grip, later: F64, higher: F64) {
-  reshape(grip.pulled(@curve, grip.spot(@curve).moved(later, higher)))
+  set_curve(grip.pulled(@curve, grip.spot(@curve).moved(later, higher)))
 }
 
-pub fn begin_drag(grip: Grip, pointer: Pointer) {
-  @chosen_index = grip.index
-  @drag = Drag(@design.curve, grip, pointer)
-}
+pub fn begin_drag(grip: Grip, pointer: Pointer) { @drag = Drag(@design.curve, grip, pointer) }
 
+// A press alone doesn't select its point, since a field may still hold an entry for the last one.
 pub fn drag_to(pointer: Pointer) {
-  if edit @drag is some(drag) { drag.move_to(pointer) }
+  if edit @drag is some(drag) {
+    drag.move_to(pointer)
+    if drag.has_moved { @chosen_index = drag.grip.index }
+  }
 }
 
-pub fn end_drag() { reshape(@curve) }
+pub fn end_drag() { set_curve(@curve) }
 
 pub fn cancel_drag() { @drag = none }

@@ -1,0 +1,88 @@
+// Exact figures for the selected point, and the buttons that add and remove points.
+import icons { Icon }
+import ./curve { Side }
+import ./joins
+import ./number_field { NumberField }
+import ./split
+import ./spot { to_thousandths }
+import ./workshop
+
+live index = workshop.selected
+live point = workshop.curve.points[@index]
+live is_pinned = not workshop.curve.is_inner(@index)
+
+pub view Inspector() {
+  <div class="inspector" role="group" aria-label="Selected point">
+    <h3>{workshop.curve.name_of(@index)}</h3>
+    <Fields key={@index}/>
+    <div class="buttons">
+      <button
+        class="icon"
+        aria-label="Add a point"
+        data-tip="Add a point"
+        on.click={workshop.add_point(split.middle_of_widest_segment(workshop.curve))}
+      >
+        <Icon name={icons.plus}/>
+      </button>
+      <button
+        class="icon"
+        aria-label="Remove this point"
+        data-tip="Remove this point"
+        disabled={@is_pinned}
+        on.click={workshop.remove_point()}
+      >
+        <Icon name={icons.trash_2}/>
+      </button>
+    </div>
+  </div>
+}
+
+view Fields() {
+  <NumberField
+    label="Time"
+    unit="%"
+    number={F64(@point.time) / 10.0}
+    disabled={@is_pinned}
+    on.enter={move_to(to_thousandths(value / 100.0), @point.progress)}
+  />
+  <NumberField
+    label="Progress"
+    unit="%"
+    number={F64(@point.progress) / 10.0}
+    disabled={@is_pinned}
+    on.enter={move_to(@point.time, to_thousandths(value / 100.0))}
+  />
+  <SpeedField label="Speed before" side={:arriving}/>
+  <SpeedField label="Speed after" side={:leaving}/>
+  <label class="linking" data-tip="Both handles turn together">
+    <input
+      type="checkbox"
+      role="switch"
+      checked={@point.is_linked}
+      disabled={@is_pinned}
+      on.change={if checked { workshop.smooth(@index) } else { unlink() }}
+    />
+    "Keep smooth"
+  </label>
+}
+
+view SpeedField(label: Str, side: Side) {
+  <NumberField
+    label={label}
+    unit="%/s"
+    number={F64(joins.speed(@point.handle(side).slope, workshop.duration))}
+    disabled={not workshop.curve.has_handle(@index, side)}
+    on.enter={set_speed(side, value)}
+  />
+}
+
+fn move_to(time: Int, progress: Int) {
+  workshop.reshape(it => it.move_point(@index, time, progress))
+}
+
+fn set_speed(side: Side, percent_per_second: F64) {
+  slope = to_thousandths(percent_per_second / workshop.design.steady_speed())
+  workshop.reshape(it => it.set_handle(@index, side, @point.handle(side).reach, slope))
+}
+
+fn unlink() { workshop.reshape(it => it.unlink(@index)) }

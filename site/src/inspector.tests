@@ -1,0 +1,70 @@
+import test_tabs { BrowserTab, css, open_tab }
+import ./driving { drawn_curve, enter, panel_path, pull }
+
+with test_tabs
+
+fn figures(tab: BrowserTab) -> List<Text> {
+  labels = ["Time", "Progress", "Speed before", "Speed after"]
+  tab.texts(css(".inspector h3")) + labels.map(label => tab.value(label))
+}
+
+test "it shows the point that was clicked" {
+  tab = open_tab("/")
+  tab.click("Point 3")
+  expect figures(tab) == ["Point 3", "68", "94", "-137", "75"]
+  tab.click("Point 4")
+  expect figures(tab) == ["Finish", "100", "100", "0", "0"]
+  expect ["Time", "Progress", "Speed after", "Remove this point"].all(name => tab.is_disabled(name))
+  expect drawn_curve(tab) == panel_path
+}
+
+test "a typed figure is taken, or the nearest that's allowed" {
+  tab = open_tab("/")
+  enter(tab, "Progress", "112.5")
+  enter(tab, "Time", "99999999999999999999")
+  enter(tab, "Speed after", "-50")
+  expect figures(tab) == ["Point 2", "67", "112.5", "-50", "-50"]
+  expect drawn_curve(tab).contains(" 450,-1213 670,-1125 ")
+}
+
+test "an entry that isn't a number changes nothing" {
+  tab = open_tab("/")
+  enter(tab, "Time", each("soon", "", "NaN"))
+  expect drawn_curve(tab) == panel_path
+}
+
+test "an unfinished entry goes to its own point when another is clicked" {
+  tab = open_tab("/")
+  tab.type("Progress", "110")
+  tab.click("Point 3")
+  expect drawn_curve(tab) == panel_path.replace("1180", "1100") and tab.value("Progress") == "94"
+}
+
+test "handles turn separately until the point is kept smooth" {
+  tab = open_tab("/")
+  tab.click("Keep smooth")
+  enter(tab, "Speed after", "-310")
+  expect tab.value("Speed before") == "0"
+  tab.click("Keep smooth")
+  expect figures(tab) == ["Point 2", "40", "118", "-90", "-90"]
+}
+
+test "points are added in the widest gap, and removed" {
+  tab = open_tab("/")
+  tab.click("Steady")
+  tab.click("Add a point")
+  expect figures(tab) == ["Point 2", "50", "50", "125", "125"]
+  tab.click("Remove this point")
+  expect tab.count(css(".point")) == 2 and tab.is_disabled("Remove this point")
+  for _ in 0..23 { tab.click("Add a point") }
+
+  expect tab.count(css(".point")) == 24 and tab.is_visible("A curve can have at most 24 points.")
+}
+
+test "a double click adds a point at that time, unless it's on a knob" {
+  tab = open_tab("/")
+  tab.double_click("Handle after point 1")
+  expect drawn_curve(tab) == panel_path
+  tab.double_click(css("#curve-plot"))
+  expect tab.count(css(".point")) == 5 and figures(tab)[..2] == ["Point 3", "50"]
+}
