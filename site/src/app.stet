@@ -1,15 +1,16 @@
 import widgets/toasts
 import widgets/tooltips
+import ./commands
 import ./editor { Editor }
 import ./toolbar { Toolbar }
-import ./workshop
 
 view Page() {
-  <div class="workshop" on.keydown.escape={workshop.cancel_drag()}>
+  <div class="workshop" on.keydown={commands.press_key(event)}>
     <Toolbar/>
     <main>
       <Editor/>
     </main>
+    <commands.Help/>
     <toasts.ToastList/>
     <tooltips.Tooltips/>
   </div>

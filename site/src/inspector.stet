@@ -1,9 +1,9 @@
 // Exact figures for the selected point, and the buttons that add and remove points.
-import icons { Icon }
+import icons
 import ./curve { Side }
+import ./icon_button { IconButton }
 import ./joins
 import ./number_field { NumberField }
-import ./split
 import ./spot { to_thousandths }
 import ./workshop
 
@@ -16,23 +16,17 @@ pub view Inspector() {
     <h3>{workshop.curve.name_of(@index)}</h3>
     <Fields key={@index}/>
     <div class="buttons">
-      <button
-        class="icon"
-        aria-label="Add a point"
-        data-tip="Add a point"
-        on.click={workshop.add_point(split.middle_of_widest_segment(workshop.curve))}
-      >
-        <Icon name={icons.plus}/>
-      </button>
-      <button
-        class="icon"
-        aria-label="Remove this point"
-        data-tip="Remove this point"
+      <IconButton
+        label="Add a point"
+        icon={icons.plus}
+        on.click={workshop.add_point_in_widest_segment()}
+      />
+      <IconButton
+        label="Remove this point"
+        icon={icons.trash_2}
         disabled={@is_pinned}
         on.click={workshop.remove_point()}
-      >
-        <Icon name={icons.trash_2}/>
-      </button>
+      />
     </div>
   </div>
 }

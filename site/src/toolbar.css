@@ -9,6 +9,8 @@ h1 span { color: var(--curve) }
 .presets svg { width: 24px; height: 22px; overflow: visible }
 .presets path { fill: none; stroke: var(--curve); stroke-width: 1.75; stroke-linecap: round; vector-effect: non-scaling-stroke }
 
+.actions { display: flex; gap: 2px; margin-inline-start: auto }
+
 @media (width < 1240px) {
   .toolbar { column-gap: 8px }
   .presets { order: 1; width: 100% }

@@ -1,3 +1,6 @@
+import icons
+import ./commands
+import ./icon_button { IconButton }
 import ./paths
 import ./presets { Preset }
 import ./workshop
@@ -9,6 +12,21 @@ pub view Toolbar() {
       for preset in Preset.all {
         <PresetButton preset={preset}/>
       }
+    </div>
+    <div class="actions">
+      <IconButton
+        label="Undo"
+        icon={icons.undo_2}
+        disabled={not workshop.can_undo}
+        on.click={workshop.undo_change()}
+      />
+      <IconButton
+        label="Redo"
+        icon={icons.redo_2}
+        disabled={not workshop.can_redo}
+        on.click={workshop.redo_change()}
+      />
+      <IconButton label="Help" icon={icons.circle_question_mark} on.click={commands.show_help()}/>
     </div>
   </header>
 }

@@ -1,4 +1,5 @@
 // The design that's being worked on, and what follows from it.
+import extra/undo { History }
 import widgets/toasts
 import ./curve { Curve }
 import ./design { Design }
@@ -8,12 +9,19 @@ import ./motion { Motion }
 import ./presets { Preset }
 import ./split
 
+// A run of small changes of the same kind is one step to undo.
+type Run = nudging(Grip) | sliding
+
 pub var design = Design.first()
+var history = History<Design>.new()
+var latest_run: Run? = none
 
 // A drag only changes the design when it ends, so one that's interrupted leaves no trace.
 var drag: Drag? = none
 var chosen_index = 1
 
+pub live can_undo = @history.can_undo()
+pub live can_redo = @history.can_redo()
 pub live is_dragging = @drag is not none
 pub live curve = @drag?.curve else @design.curve
 pub live selected = min(@chosen_index, @curve.points.size - 1)
@@ -21,15 +29,35 @@ pub live duration = @design.duration
 pub live motion = Motion(@curve)
 
 // Every change comes through here. It ends any drag, whose grip may no longer exist.
-fn change(next: Design) {
+fn change(next: Design, run: Run? = none) {
   @drag = none
+  if next == @design { return }
+  if run is none or run != @latest_run { @history.record(@design) }
+  @latest_run = run
   @design = next
+}
+
+pub fn undo_change() {
+  if @is_dragging { return cancel_drag() }
+  var earlier = copy @design
+  if @history.undo(edit earlier) { restore(earlier) }
+}
+
+pub fn redo_change() {
+  var later = copy @design
+  if @history.redo(edit later) { restore(later) }
+}
+
+fn restore(version: Design) {
+  @drag = none
+  @latest_run = none
+  @design = version
 }
 
 fn set_curve(next: Curve) { change(Design { ..@design, curve: next }) }
 
 pub fn reshape(make_change: fn(edit Curve)) {
-  var next = copy @curve
+  var next = copy @design.curve
   make_change(edit next)
   set_curve(next)
 }
@@ -44,12 +72,16 @@ pub fn add_point(time: Int) {
   @chosen_index = index
 }
 
+pub fn add_point_in_widest_segment() { add_point(split.middle_of_widest_segment(@curve)) }
+
 pub fn remove_point() { reshape(it => it.remove_point(@selected)) }
 
 pub fn smooth(index: Int) { reshape(it => it.smooth(index)) }
 
 pub fn nudge(grip: Grip, later: F64, higher: F64) {
-  set_curve(grip.pulled(@curve, grip.spot(@curve).moved(later, higher)))
+  @chosen_index = grip.index
+  next = grip.pulled(@curve, grip.spot(@curve).moved(later, higher))
+  change(Design { ..@design, curve: next }, run: :nudging(grip))
 }
 
 pub fn begin_drag(grip: Grip, pointer: Pointer) { @drag = Drag(@design.curve, grip, pointer) }
