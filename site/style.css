@@ -43,7 +43,8 @@ main {
 }
 
 .card { display: flex; flex-direction: column; gap: 12px; padding: 14px 16px; background: var(--card) }
-.card > header { display: flex; flex-wrap: wrap; align-items: center; justify-content: space-between; gap: 4px 12px }
+:where(.card > header) { display: flex; flex-wrap: wrap; align-items: center; justify-content: space-between; gap: 4px 12px }
+h1, h2, h3, p { margin: 0 }
 .card h2 { font-size: 15px }
 .hint { color: var(--muted-foreground); font-size: 12.5px }
 

@@ -2,6 +2,8 @@ import widgets/toasts
 import widgets/tooltips
 import ./commands
 import ./editor { Editor }
+import ./report { Report }
+import ./speed_graph { SpeedGraph }
 import ./toolbar { Toolbar }
 
 view Page() {
@@ -9,6 +11,8 @@ view Page() {
     <Toolbar/>
     <main>
       <Editor/>
+      <Report/>
+      <SpeedGraph/>
     </main>
     <commands.Help/>
     <toasts.ToastList/>

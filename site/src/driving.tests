@@ -34,3 +34,18 @@ pub fn enter(tab: BrowserTab, field: Str, text: Str) {
   tab.type(field, text)
   tab.press_in(field, "enter")
 }
+
+// Reads the number in one of an element's own styles.
+pub fn style(tab: BrowserTab, selector: Str, property: Str) -> F64 {
+  for rule in (tab.attribute(css(selector), "style") else "").split(';') {
+    (name, some(text)) = rule.cut(':') else continue
+    if name.trim() == property { return text.replace("%", "").trim().to_float() else break }
+  }
+
+  panic("{selector} has no number for {property}")
+}
+
+// How far an element is from the left and the top of its graph, in percent.
+pub fn place(tab: BrowserTab, selector: Str) -> (F64, F64) {
+  (style(tab, selector, "left"), style(tab, selector, "top"))
+}

@@ -1,7 +1,7 @@
 // The graph of progress against time.
 import ./curve { Point, Side }
 import ./figures
-import ./graph { Drawing, Grid }
+import ./graph { Drawing, Grid, Mark }
 import ./grip { Grip }
 import ./inspector { Inspector }
 import ./knob { Knob }
@@ -31,7 +31,11 @@ pub view Editor() {
         }
       </Drawing>
       for index, point in workshop.curve.points key index {
-        <Knob grip={Grip { index }} spot={Spot.of_point(point)} scale={@scale}/>
+        spot = Spot.of_point(point)
+        if workshop.jolts.any(jolt => jolt.time == point.time) {
+          <Mark class="jolt-ring" time={spot.time} height={spot.progress} scale={@scale}/>
+        }
+        <Knob grip={Grip { index }} spot={spot} scale={@scale}/>
         for side in sides(index) {
           <Knob grip={Grip { index, side }} spot={Spot.of_handle(point, side)} scale={@scale}/>
         }

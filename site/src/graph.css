@@ -8,3 +8,5 @@
 .grid span { position: absolute; color: var(--muted-foreground); font-size: 11px; white-space: nowrap }
 .level span { right: calc(100% + 12px); translate: 0 -50% }
 .moment span { top: calc(100% + 6px); translate: -50% 0 }
+
+.mark { position: absolute; translate: -50% -50%; pointer-events: none }

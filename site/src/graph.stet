@@ -31,3 +31,15 @@ pub view Drawing(scale: Scale, label: Str, children: view()) {
     children()
   </svg>
 }
+
+// Puts its children at a place on the graph.
+pub view Mark(time: F64, height: F64, scale: Scale, children: view(), ...div) {
+  <div
+    class="mark"
+    style.left="{percent_from_left(time)}%"
+    style.top="{scale.percent_from_top(height)}%"
+    ...
+  >
+    children()
+  </div>
+}

@@ -11,7 +11,7 @@ fn figures(tab: BrowserTab) -> List<Text> {
 test "it shows the point that was clicked" {
   tab = open_tab("/")
   tab.click("Point 3")
-  expect figures(tab) == ["Point 3", "68", "94", "-137", "75"]
+  expect figures(tab) == ["Point 3", "68", "94", "-138", "75"]
   tab.click("Point 4")
   expect figures(tab) == ["Finish", "100", "100", "0", "0"]
   expect ["Time", "Progress", "Speed after", "Remove this point"].all(name => tab.is_disabled(name))

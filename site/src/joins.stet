@@ -1,16 +1,20 @@
 // Finds the jolts in a curve, which are the joins where its speed suddenly changes.
 //
 // Every point is a join. That includes the start and the finish, which join the motion to rest.
-import ./curve { Curve, Point, Slope }
+import ./curve { Curve, Point, Slope, Time }
 
-pub type Milliseconds = Int where 50 <= it <= 10_000, "Choose from 50 to 10,000 ms."
+pub const min_duration = 50
+pub const max_duration = 10_000
+pub const max_limit = 10_000
+
+pub type Milliseconds = Int where min_duration <= it <= max_duration
 
 // Speeds are in percent of the way per second, so a shorter animation has harder jolts.
-pub type JoltLimit = Int where 0 <= it <= 10_000, "Choose from 0 to 10,000 %/s."
+pub type JoltLimit = Int where 0 <= it <= max_limit
 
 // `before` and `after` are the speeds on the two sides, to the nearest whole number. `jump` is
 // their difference, rounded up so that a flagged join never seems to be within the limit.
-pub data Join { before: Int, after: Int, jump: Int, is_flagged: Bool }
+pub data Join { time: Time, before: Int, after: Int, jump: Int, is_flagged: Bool }
 
 // The exact speed at a slope is `100 * slope / duration`, so this multiplies through by the
 // duration.
@@ -36,6 +40,7 @@ pub fn find(curve: Curve, duration: Milliseconds, limit: JoltLimit) -> List<Join
 fn measure(point: Point, duration: Milliseconds, limit: JoltLimit) -> Join {
   jump = ((point.leaving.slope - point.arriving.slope).abs() * 100).ceil_div(duration)
   Join {
+    time: point.time,
     before: speed(point.arriving.slope, duration),
     after: speed(point.leaving.slope, duration),
     jump,
@@ -44,5 +49,6 @@ fn measure(point: Point, duration: Milliseconds, limit: JoltLimit) -> Join {
 }
 
 pub fn speed(slope: Slope, duration: Milliseconds) -> Int {
-  (slope * 100 + duration / 2).floor_div(duration)
+  size = (slope.abs() * 100 + duration / 2) / duration
+  if slope < 0 { -size } else { size }
 }

@@ -6,7 +6,7 @@ fn flags(preset: Preset, duration: Milliseconds, limit: JoltLimit) -> List<Bool>
 
 test "a join has the speeds on its two sides" {
   expect find(Preset.panel.curve(), 500, 50)[2]
-    == Join { before: -220, after: 120, jump: 340, is_flagged: true }
+    == Join { time: 680, before: -220, after: 120, jump: 340, is_flagged: true }
 }
 
 test "a jump of exactly the limit isn't flagged" {
@@ -17,7 +17,7 @@ test "a jump of exactly the limit isn't flagged" {
 test "a jump that's over the limit by a fraction is flagged, and rounded up" {
   // The speeds differ by 283 and a third.
   expect find(Preset.panel.curve(), 600, 283)[2]
-    == Join { before: -183, after: 100, jump: 284, is_flagged: true }
+    == Join { time: 680, before: -183, after: 100, jump: 284, is_flagged: true }
 }
 
 test "an abrupt start or stop is a jolt" {

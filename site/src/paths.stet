@@ -17,6 +17,11 @@ pub fn of_curve(curve: Curve) -> Text {
 
 pub fn through(spots: [Spot]) -> Text { "M{spots.map(coordinates).join(" L")}" }
 
+// The same for a graph of something other than progress.
+pub fn through_pairs(pairs: [(F64, F64)]) -> Text {
+  "M{pairs.map(((time, height)) => pair(time, height)).join(" L")}"
+}
+
 fn coordinates(spot: Spot) -> Text { pair(spot.time, spot.progress) }
 
 fn pair(time: F64, height: F64) -> Text { "{thousandths(time)},{thousandths(-height)}" }

@@ -5,6 +5,7 @@ import ./curve { Curve }
 import ./design { Design }
 import ./drag { Drag, Pointer }
 import ./grip { Grip }
+import ./joins
 import ./motion { Motion }
 import ./presets { Preset }
 import ./split
@@ -27,6 +28,8 @@ pub live curve = @drag?.curve else @design.curve
 pub live selected = min(@chosen_index, @curve.points.size - 1)
 pub live duration = @design.duration
 pub live motion = Motion(@curve)
+pub live all_joins = joins.find(@curve, @duration, @design.jolt_limit)
+pub live jolts = @all_joins.filter(join => join.is_flagged)
 
 // Every change comes through here. It ends any drag, whose grip may no longer exist.
 fn change(next: Design, run: Run? = none) {
@@ -52,6 +55,11 @@ fn restore(version: Design) {
   @drag = none
   @latest_run = none
   @design = version
+}
+
+// A fraction is rounded down, so that a jump over the limit that was typed is always flagged.
+pub fn set_jolt_limit(speed: F64) {
+  change(Design { ..@design, jolt_limit: speed.floor().to_int_clamped(0, joins.max_limit) })
 }
 
 fn set_curve(next: Curve) { change(Design { ..@design, curve: next }) }
