@@ -10,6 +10,7 @@
   --curve: light-dark(#5b47e0, #a99cff);
   --speed: light-dark(#08808c, #4fd3dc);
   --jolt: light-dark(#d42a48, #ff7a8e);
+  --stop-marks: light-dark(#f59300, #ffb84d);
   --stops: light-dark(#b96200, #ffb84d);
 }
 
@@ -25,21 +26,20 @@ body { background: light-dark(#f1f0f7, #0e0d14); font-variant-numeric: tabular-n
   padding: 12px 16px 16px;
 }
 
-main {
-  display: grid;
-  gap: 12px;
-  grid-template:
-    "editor report export" 1fr
-    "speed preview export" auto / minmax(0, 1fr) 340px 320px;
-}
+main { display: grid; grid-template-columns: minmax(0, 1fr) 340px 310px; gap: 12px }
+.column { display: flex; flex-direction: column; gap: 12px }
 
 @media (width < 1340px) {
-  main { grid-template: "editor report" "speed preview" "export export" / minmax(0, 1fr) 340px }
+  main { grid-template-columns: minmax(0, 1fr) 340px }
+  .export { grid-column: 1 / -1 }
 }
 
+/* On a phone the samples come straight after the curve, so that both can be seen at once. */
 @media (width < 860px) {
   .workshop { padding-inline: 8px }
-  main { grid-template: "editor" "speed" "preview" "report" "export" / minmax(0, 1fr) }
+  main { grid-template-columns: minmax(0, 1fr) }
+  .column { display: contents }
+  .editor, .preview { order: -1 }
 }
 
 .card { display: flex; flex-direction: column; gap: 12px; padding: 14px 16px; background: var(--card) }

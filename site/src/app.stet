@@ -2,6 +2,7 @@ import widgets/toasts
 import widgets/tooltips
 import ./commands
 import ./editor { Editor }
+import ./export_panel { ExportPanel }
 import ./report { Report }
 import ./speed_graph { SpeedGraph }
 import ./toolbar { Toolbar }
@@ -10,9 +11,14 @@ view Page() {
   <div class="workshop" on.keydown={commands.press_key(event)}>
     <Toolbar/>
     <main>
-      <Editor/>
-      <Report/>
-      <SpeedGraph/>
+      <div class="column">
+        <Editor/>
+        <SpeedGraph/>
+      </div>
+      <div class="column">
+        <Report/>
+      </div>
+      <ExportPanel/>
     </main>
     <commands.Help/>
     <toasts.ToastList/>

@@ -1,4 +1,4 @@
-import test_tabs { css, open_tab }
+import test_tabs { css, open_tab, role }
 import ./driving { drawn_curve, ease_path, panel_path }
 
 with test_tabs
@@ -6,7 +6,7 @@ with test_tabs
 test "the page opens with a panel's curve, on labeled axes" {
   tab = open_tab("/")
   expect drawn_curve(tab) == panel_path
-  expect tab.attribute(css(".editor .drawing"), "viewBox") == "0 -1250 1000 1500"
+  expect tab.attribute(role(:img, "Progress against time"), "viewBox") == "0 -1250 1000 1500"
   expect tab.texts(css(".editor .level")) == ["-25%", "0%", "25%", "50%", "75%", "100%", "125%"]
   expect tab.texts(css(".editor .moment")) == ["0 ms", "200 ms", "400 ms", "600 ms", "800 ms"]
 }

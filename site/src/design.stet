@@ -3,11 +3,17 @@ import ./joins { JoltLimit, Milliseconds }
 import ./presets { Preset }
 import ./stops { Tolerance }
 
+pub const max_band = 200
+
+// How near its target a motion has to stay to count as settled, in thousandths of the way.
+pub type Band = Int where 1 <= it <= max_band
+
 // Everything that the designer has chosen.
 pub data Design {
   curve: Curve,
   duration: Milliseconds = 800,
   jolt_limit: JoltLimit = 25,
+  band: Band = 20,
   tolerance: Tolerance = 10,
 }
 

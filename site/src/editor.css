@@ -1,8 +1,9 @@
-.editor { grid-area: editor }
+.editor { flex: 1 }
 .plot { min-height: 290px }
 
-.target { stroke: var(--muted-foreground); stroke-dasharray: 2 5 }
 .curve { stroke: var(--curve); stroke-width: 3 }
+.stop-lines { stroke: var(--stop-marks); stroke-width: 1 }
+.stop-dots { stroke: var(--stop-marks); stroke-width: 7 }
 .arms { stroke: var(--muted-foreground); opacity: 0.6 }
 .arms.selected { stroke: var(--foreground); opacity: 1 }
 

@@ -1,5 +1,7 @@
 // The graph of progress against time.
+import ./annotations { Annotations }
 import ./curve { Point, Side }
+import ./export_panel
 import ./figures
 import ./graph { Drawing, Grid, Mark }
 import ./grip { Grip }
@@ -23,9 +25,13 @@ pub view Editor() {
       <Grid scale={@scale}>
         view unit_label(progress) { {figures.percent(progress)} }
       </Grid>
+      <Annotations scale={@scale}/>
       <Drawing scale={@scale} label="Progress against time">
-        <path class="target" d="M0,-1000 H1000"/>
         <path class="curve" d={paths.of_curve(workshop.curve)}/>
+        if export_panel.shows_stops {
+          <path class="stop-lines" d={paths.through(workshop.stops.spots())}/>
+          <path class="stop-dots" d={paths.dots(workshop.stops.spots())}/>
+        }
         for index, point in workshop.curve.points key index {
           <path class="arms" class.selected={index == workshop.selected} d={arms(index, point)}/>
         }

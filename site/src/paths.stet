@@ -22,6 +22,9 @@ pub fn through_pairs(pairs: [(F64, F64)]) -> Text {
   "M{pairs.map(((time, height)) => pair(time, height)).join(" L")}"
 }
 
+// A line with no length and round ends is a dot, which stays round however the graph is stretched.
+pub fn dots(spots: [Spot]) -> Text { spots.map(spot => "M{coordinates(spot)} h0").join(" ") }
+
 fn coordinates(spot: Spot) -> Text { pair(spot.time, spot.progress) }
 
 fn pair(time: F64, height: F64) -> Text { "{thousandths(time)},{thousandths(-height)}" }

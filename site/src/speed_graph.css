@@ -1,4 +1,3 @@
-.speed-graph { grid-area: speed }
 .plot { min-height: 150px }
 
 .speed { stroke: var(--speed); stroke-width: 2.25 }

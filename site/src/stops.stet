@@ -96,6 +96,8 @@ fn is_close(motion: Motion, from: Stop, to: Stop, tolerance: Tolerance) -> Bool 
   motion.gap_from_line(from.spot(), to.spot()) <= from_thousandths(tolerance)
 }
 
+pub fn Stops.spots(self) -> List<Spot> { @list.map(stop => stop.spot()) }
+
 // Returns the most that the lines stray from the motion at any time.
 pub fn Stops.widest_gap(self, motion: Motion) -> F64 {
   var widest = 0.0

@@ -2,13 +2,15 @@
 import extra/undo { History }
 import widgets/toasts
 import ./curve { Curve }
-import ./design { Design }
+import ./design { Design, max_band }
 import ./drag { Drag, Pointer }
 import ./grip { Grip }
 import ./joins
 import ./motion { Motion }
 import ./presets { Preset }
 import ./split
+import ./spot { from_thousandths }
+import ./stops { Stops, Tolerance }
 
 // A run of small changes of the same kind is one step to undo.
 type Run = nudging(Grip) | sliding
@@ -28,6 +30,9 @@ pub live curve = @drag?.curve else @design.curve
 pub live selected = min(@chosen_index, @curve.points.size - 1)
 pub live duration = @design.duration
 pub live motion = Motion(@curve)
+pub live peak = @motion.overshoot()
+pub live settling_time = @motion.settling_time(from_thousandths(@design.band))
+pub live stops = Stops.following(@motion, @design.tolerance)
 pub live all_joins = joins.find(@curve, @duration, @design.jolt_limit)
 pub live jolts = @all_joins.filter(join => join.is_flagged)
 
@@ -60,6 +65,19 @@ fn restore(version: Design) {
 // A fraction is rounded down, so that a jump over the limit that was typed is always flagged.
 pub fn set_jolt_limit(speed: F64) {
   change(Design { ..@design, jolt_limit: speed.floor().to_int_clamped(0, joins.max_limit) })
+}
+
+pub fn set_duration(milliseconds: F64) {
+  allowed = milliseconds.round().to_int_clamped(joins.min_duration, joins.max_duration)
+  change(Design { ..@design, duration: allowed })
+}
+
+pub fn set_band(percent: F64) {
+  change(Design { ..@design, band: (percent * 10.0).round().to_int_clamped(1, max_band) })
+}
+
+pub fn set_tolerance(tolerance: Tolerance) {
+  change(Design { ..@design, tolerance }, run: :sliding)
 }
 
 fn set_curve(next: Curve) { change(Design { ..@design, curve: next }) }

@@ -1,0 +1,72 @@
+// The tolerance, and the stops that follow from it, as code to take away.
+import browser
+import extra/code_view
+import extra/viewer_parts
+import widgets/tabs
+import ./figures
+import ./formats { Format }
+import ./spot { from_thousandths }
+import ./workshop
+
+pub var shows_stops = true
+var format = Format.css
+
+live code = @format.write(workshop.stops, workshop.duration)
+
+pub view ExportPanel() {
+  <section class="export card" aria-label="Export">
+    <div class="choices">
+      <header>
+        <h2>"Export"</h2>
+        <label>
+          <input type="checkbox" role="switch" checked={edit @shows_stops}/>"Show stops"
+        </label>
+      </header>
+      <ToleranceSlider/>
+      <p class="summary">
+        <strong>"{workshop.stops.list.size} stops"</strong>
+        <span class="hint">
+          "widest gap {figures.percent(workshop.stops.widest_gap(workshop.motion), places: 2)}"
+        </span>
+      </p>
+    </div>
+    <div class="output">
+      <tabs.Tabs
+        id="formats"
+        aria-label="Format"
+        items={Format.all}
+        selected={@format}
+        on.select={@format = value}
+      >
+        view label(choice) { {choice.label} }
+      </tabs.Tabs>
+      <tabs.Panel id="formats">
+        <code_view.Code text={@code} title={@format.file_name} line_numbers={false}>
+          view buttons() {
+            <viewer_parts.Button on.click={Files.download(File(["{@code}\n"], @format.file_name))}>
+              "Download"
+            </viewer_parts.Button>
+          }
+        </code_view.Code>
+      </tabs.Panel>
+    </div>
+  </section>
+}
+
+view ToleranceSlider() {
+  live tolerance = workshop.design.tolerance
+  live shown = figures.percent(from_thousandths(@tolerance))
+
+  <label class="tolerance">
+    <span>"Stay within " <strong>{@shown}</strong> " of the curve"</span>
+    <input
+      type="range"
+      aria-label="Tolerance"
+      aria-valuetext={@shown}
+      min="1"
+      max="50"
+      value={@tolerance}
+      on.input={workshop.set_tolerance(value)}
+    />
+  </label>
+}

@@ -1,0 +1,45 @@
+import json
+import ./motion { Motion }
+import ./presets { Preset }
+import ./samples { Tug, tugged }
+import ./stops { Stop, Tolerance }
+
+// Reads a number exactly, in units of one of its decimal places.
+fn units(text: Str, places: Int) -> Int {
+  (whole, fraction) = text.cut('.')
+  "{whole}{(fraction else "").pad_end(places, fill: '0')}".to_int()
+    else panic("{text} isn't a number")
+}
+
+// Reads each line that has just two numbers.
+fn read_back(format: Format, code: Str) -> List<Stop> {
+  var found = List<Stop>()
+  for line in code.lines() {
+    var bare: Text = line
+    for mark in ["%", ",", "[", "]"] { bare = bare.replace(mark, "") }
+
+    [a, b] = bare.split(' ').list().filter(word => word.to_float() is not none) else continue
+    found.push(match format {
+      :css => Stop { time: units(b, 4), progress: units(a, 4) }
+      :keyframes => Stop { time: units(a, 4), progress: units(b, 2) }
+      :json => Stop { time: units(a, 6), progress: units(b, 4) }
+    })
+  }
+
+  found
+}
+
+test "every format gives the stops exactly" (
+  preset: Preset,
+  tugs: List<Tug>,
+  tolerance: Tolerance,
+) {
+  stops = Stops.following(Motion(tugged(preset, tugs)), tolerance)
+  for format in Format.all {
+    expect read_back(format, format.write(stops, 800)) == stops.list
+  }
+
+  css = Format.css.write(stops, 800)
+  expect css.contains("linear(\n    0 0%,") and css.contains(",\n    1 100%\n  );")
+  expect json.parse(Format.json.write(stops, 800)).at("duration").int() == 800
+}
