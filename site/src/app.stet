@@ -3,6 +3,7 @@ import widgets/tooltips
 import ./commands
 import ./editor { Editor }
 import ./export_panel { ExportPanel }
+import ./preview { Preview }
 import ./report { Report }
 import ./speed_graph { SpeedGraph }
 import ./toolbar { Toolbar }
@@ -17,6 +18,7 @@ view Page() {
       </div>
       <div class="column">
         <Report/>
+        <Preview/>
       </div>
       <ExportPanel/>
     </main>

@@ -1,15 +1,17 @@
 // The page's keyboard shortcuts, and the help that lists them.
 import widgets/dialog
 import widgets/shortcuts { Command }
+import ./playback
 import ./workshop
 
-type Action = undo | redo | add_point | remove_point | help
+type Action = undo | redo | add_point | remove_point | play | help
 
 const commands: List<Command<Action>> = [
   Command { id: Action.undo, label: "Undo", keys: "mod+z" },
   Command { id: Action.redo, label: "Redo", keys: "mod+shift+z" },
   Command { id: Action.add_point, label: "Add a point", keys: "a" },
   Command { id: Action.remove_point, label: "Remove the selected point", keys: "backspace" },
+  Command { id: Action.play, label: "Play or pause", keys: "p" },
   Command { id: Action.help, label: "Show this help", keys: "?" },
 ]
 
@@ -29,6 +31,7 @@ pub fn press_key(event: KeyEvent) {
     :redo => workshop.redo_change()
     :add_point => workshop.add_point_in_widest_segment()
     :remove_point => workshop.remove_point()
+    :play => playback.toggle()
     :help => show_help()
   }
 }

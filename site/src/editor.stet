@@ -3,11 +3,12 @@ import ./annotations { Annotations }
 import ./curve { Point, Side }
 import ./export_panel
 import ./figures
-import ./graph { Drawing, Grid, Mark }
+import ./graph { Drawing, Grid, Mark, Playhead }
 import ./grip { Grip }
 import ./inspector { Inspector }
 import ./knob { Knob }
 import ./paths
+import ./playback
 import ./scale { Scale }
 import ./spot { Spot, to_thousandths }
 import ./workshop
@@ -36,6 +37,7 @@ pub view Editor() {
           <path class="arms" class.selected={index == workshop.selected} d={arms(index, point)}/>
         }
       </Drawing>
+      <Playhead height={playback.progress} scale={@scale}/>
       for index, point in workshop.curve.points key index {
         spot = Spot.of_point(point)
         if workshop.jolts.any(jolt => jolt.time == point.time) {

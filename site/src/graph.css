@@ -10,3 +10,6 @@
 .moment span { top: calc(100% + 6px); translate: -50% 0 }
 
 .mark { position: absolute; translate: -50% -50%; pointer-events: none }
+
+.playhead { position: absolute; inset-block: 0; width: 1px; background: var(--foreground); opacity: 0.2; pointer-events: none }
+.playhead-dot { width: 9px; height: 9px; border-radius: 50%; background: var(--foreground); box-shadow: 0 0 0 2px var(--card) }

@@ -1,6 +1,7 @@
 // The parts that the two graphs share. Lines are SVG that stretches to fit, while words and marks
 // are HTML placed by percent, so they keep their size on any screen.
 import ./figures
+import ./playback
 import ./scale { Scale, percent_from_left }
 import ./workshop
 
@@ -42,4 +43,9 @@ pub view Mark(time: F64, height: F64, scale: Scale, children: view(), ...div) {
   >
     children()
   </div>
+}
+
+pub view Playhead(height: F64, scale: Scale) {
+  <div class="playhead" style.left="{percent_from_left(playback.time)}%"></div>
+  <Mark class="playhead-dot" time={playback.time} height={height} scale={scale}/>
 }

@@ -1,7 +1,8 @@
 // The graph of speed against time, where a jolt shows as a vertical jump.
 import ./figures
-import ./graph { Drawing, Grid, Mark }
+import ./graph { Drawing, Grid, Mark, Playhead }
 import ./paths
+import ./playback
 import ./scale { Scale }
 import ./spot { from_thousandths }
 import ./workshop
@@ -35,6 +36,10 @@ pub view SpeedGraph() {
           />
         }
       </Drawing>
+      <Playhead
+        height={workshop.motion.speed_at(playback.time) * workshop.design.steady_speed()}
+        scale={@scale}
+      />
       for jolt in workshop.jolts key jolt.time {
         <Mark
           time={from_thousandths(jolt.time)}
