@@ -2,6 +2,7 @@
 //
 // Everything here is a whole number, so that the rules hold exactly. A time is in thousandths of
 // the animation, and a progress is in thousandths of the way.
+import json { Json }
 
 pub const whole = 1000
 
@@ -75,6 +76,9 @@ pub type Curve { pub readonly points: List<Point> }
   claim is_start(@points[0]) and is_finish(@points[@points.size - 1])
   claim every i in 1..@points.size { runs_forward(@points[i - 1], @points[i]) }
   claim every point in @points { keeps_link(point) }
+
+// Reading a curve tests its claims.
+pub Curve is Json
 
 // Returns none if the points break a curve's rules.
 pub fn Curve.through(points: [Point]) -> Curve? {

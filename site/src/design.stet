@@ -1,3 +1,4 @@
+import json { Json }
 import ./curve { Curve }
 import ./joins { JoltLimit, Milliseconds }
 import ./presets { Preset }
@@ -16,6 +17,8 @@ pub data Design {
   band: Band = 20,
   tolerance: Tolerance = 10,
 }
+
+pub Design is Json
 
 pub fn Design.first() -> Design { Design { curve: Preset.panel.curve() } }
 

@@ -1,4 +1,5 @@
 // The design that's being worked on, and what follows from it.
+import storage
 import extra/undo { History }
 import widgets/toasts
 import ./curve { Curve }
@@ -15,7 +16,7 @@ import ./stops { Stops, Tolerance }
 // A run of small changes of the same kind is one step to undo.
 type Run = nudging(Grip) | sliding
 
-pub var design = Design.first()
+live saved = storage.slot("design", Design.first(), on.outside_change: forget_history())
 var history = History<Design>.new()
 var latest_run: Run? = none
 
@@ -23,6 +24,7 @@ var latest_run: Run? = none
 var drag: Drag? = none
 var chosen_index = 1
 
+pub live design = @saved.value
 pub live can_undo = @history.can_undo()
 pub live can_redo = @history.can_redo()
 pub live is_dragging = @drag is not none
@@ -42,7 +44,7 @@ fn change(next: Design, run: Run? = none) {
   if next == @design { return }
   if run is none or run != @latest_run { @history.record(@design) }
   @latest_run = run
-  @design = next
+  @saved.set(next)
 }
 
 pub fn undo_change() {
@@ -59,7 +61,14 @@ pub fn redo_change() {
 fn restore(version: Design) {
   @drag = none
   @latest_run = none
-  @design = version
+  @saved.set(version)
+}
+
+// Once another tab has changed the design, an undo or a drop here would erase its work.
+fn forget_history() {
+  @drag = none
+  @latest_run = none
+  @history.clear()
 }
 
 // A fraction is rounded down, so that a jump over the limit that was typed is always flagged.

@@ -1,0 +1,48 @@
+import test_tabs { css, open_tab }
+import ./driving { drawn_curve, ease_path, enter, panel_path, point_at, pull }
+
+with test_tabs
+
+test "the design outlasts a reload" {
+  tab = open_tab("/")
+  tab.click("Ease")
+  enter(tab, "Duration", "450")
+  tab.reload()
+  expect drawn_curve(tab) == ease_path and tab.value("Duration") == "450"
+}
+
+test "two tabs share one design, and neither can undo over the other's work" {
+  (first, second) = (open_tab("/"), open_tab("/"))
+  first.click("Ease")
+  enter(second, "Duration", "450")
+  expect drawn_curve(second) == ease_path and first.value("Duration") == "450"
+  expect first.is_disabled("Undo")
+}
+
+test "another tab's change ends a drag" {
+  tab = open_tab("/")
+  tab.click("Ease")
+  ease = tab.stored(:local, "design")
+  tab.click("Panel")
+  pull(tab, "Point 3", 0.7, 0.5)
+  tab.store(:local, "design", ease)
+  point_at(tab, 0.7, 0.4)
+  tab.pointer_up()
+  expect drawn_curve(tab) == ease_path
+}
+
+test "a saved curve that would run backward isn't loaded" {
+  tab = open_tab("/")
+  enter(tab, "Time", "41")
+  text = tab.stored(:local, "design") else panic("it was saved")
+  tab.store(:local, "design", text.replace(`"reach":140`, `"reach":900`))
+  tab.reload()
+  expect drawn_curve(tab) == panel_path
+}
+
+test "editing goes on when nothing can be saved" {
+  tab = open_tab("/")
+  tab.set_storage_full(true)
+  tab.click("Ease")
+  expect drawn_curve(tab) == ease_path
+}
