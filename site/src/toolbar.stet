@@ -1,8 +1,9 @@
-import icons
+import icons { Icon }
 import ./commands
 import ./icon_button { IconButton }
 import ./paths
 import ./presets { Preset }
+import ./sharing
 import ./workshop
 
 pub view Toolbar() {
@@ -27,6 +28,9 @@ pub view Toolbar() {
         on.click={workshop.redo_change()}
       />
       <IconButton label="Help" icon={icons.circle_question_mark} on.click={commands.show_help()}/>
+      <button class="primary" on.click={sharing.copy_link()}>
+        <Icon name={icons.link}/>"Copy link"
+      </button>
     </div>
   </header>
 }

@@ -97,6 +97,8 @@ pub fn reshape(make_change: fn(edit Curve)) {
   set_curve(next)
 }
 
+pub fn open(shared: Design) { change(shared) }
+
 pub fn start_from(preset: Preset) { set_curve(preset.curve()) }
 
 pub fn select(index: Int) { @chosen_index = index }
