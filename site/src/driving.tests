@@ -1,10 +1,18 @@
 // What the page tests share.
-import test_tabs { BrowserTab, css }
+import test_tabs { BrowserTab, css, open_blank_tab }
 
 pub const panel_path =
   "M0,0 C140,0 180,-1180 400,-1180 C490,-1180 590,-1039 680,-940 C760,-988 840,-1000 1000,-1000"
 
 pub const ease_path = "M0,0 C420,0 580,-1000 1000,-1000"
+
+// Opens the page with its samples paused, since running their frames makes a test much slower.
+pub fn open_page(address: Str = "/", browser: Str = "tab") -> BrowserTab {
+  tab = open_blank_tab(browser: browser)
+  tab.set_reduced_motion(true)
+  tab.visit(address)
+  tab
+}
 
 pub fn drawn_curve(tab: BrowserTab) -> Text { path(tab, ".curve") }
 

@@ -1,10 +1,10 @@
-import test_tabs { open_tab }
-import ./driving { drawn_curve, ease_path, enter, panel_path }
+import test_tabs
+import ./driving { drawn_curve, ease_path, enter, open_page, panel_path }
 
 with test_tabs
 
 fn link_to_quick_ease() -> Text {
-  tab = open_tab("/", browser: "sender")
+  tab = open_page(browser: "sender")
   tab.click("Ease")
   enter(tab, "Duration", "240")
   tab.click("Copy link")
@@ -14,7 +14,7 @@ fn link_to_quick_ease() -> Text {
 }
 
 test "a link opens its design once, and a reload keeps later changes" {
-  tab = open_tab(link_to_quick_ease())
+  tab = open_page(address: link_to_quick_ease())
   expect drawn_curve(tab) == ease_path and tab.value("Duration") == "240"
   tab.click("Panel")
   tab.reload()
@@ -23,7 +23,7 @@ test "a link opens its design once, and a reload keeps later changes" {
 
 test "a link asks before it replaces someone's work" {
   link = link_to_quick_ease()
-  tab = open_tab("/")
+  tab = open_page()
   enter(tab, "Duration", "999")
   tab.visit(link)
   tab.click("Keep mine")
@@ -36,7 +36,7 @@ test "a link asks before it replaces someone's work" {
 }
 
 test "a link that's been cut short says so" {
-  tab = open_tab(link_to_quick_ease().first_bytes(60))
+  tab = open_page(address: link_to_quick_ease().first_bytes(60))
   expect tab.is_visible("That link is damaged, so its curve wasn't opened.")
   expect drawn_curve(tab) == panel_path
 }
