@@ -26,10 +26,10 @@ body { background: light-dark(#f1f0f7, #0e0d14); font-variant-numeric: tabular-n
   padding: 12px 16px 16px;
 }
 
-main { display: grid; grid-template-columns: minmax(0, 1fr) 340px 310px; gap: 12px }
+main { display: grid; grid-template-columns: minmax(0, 1fr) 330px 290px; gap: 12px }
 .column { display: flex; flex-direction: column; gap: 12px }
 
-@media (width < 1340px) {
+@media (width < 1270px) {
   main { grid-template-columns: minmax(0, 1fr) 340px }
   .export { grid-column: 1 / -1 }
 }
@@ -43,8 +43,8 @@ main { display: grid; grid-template-columns: minmax(0, 1fr) 340px 310px; gap: 12
 }
 
 .card { display: flex; flex-direction: column; gap: 12px; padding: 14px 16px; background: var(--card) }
-:where(.card > header) { display: flex; flex-wrap: wrap; align-items: center; justify-content: space-between; gap: 4px 12px }
-h1, h2, h3, p { margin: 0 }
+:where(.card > header) { display: flex; flex-wrap: wrap; align-items: center; justify-content: space-between; gap: 2px 12px }
+h1, h2, h3, p, header { margin: 0 }
 .card h2 { font-size: 15px }
 .hint { color: var(--muted-foreground); font-size: 12.5px }
 

@@ -1,5 +1,5 @@
 import test_tabs { css, open_tab, role }
-import ./driving { drawn_curve, ease_path, panel_path }
+import ./driving { drawn_curve, ease_path, open_page, panel_path }
 
 with test_tabs
 
@@ -16,4 +16,25 @@ test "a preset replaces the curve" {
   tab.click("Ease")
   expect drawn_curve(tab) == ease_path
   expect tab.texts(css(".presets [aria-pressed=true]")) == ["Ease"]
+}
+
+test "the page fits a phone, a tablet and a laptop" {
+  tab = open_page()
+  tab.resize(each(340, 870, 1280), 760)
+  tab.click("Bounce")
+  expect not tab.overflows_horizontally(css("html"))
+}
+
+test "a jolt that comes and goes doesn't resize the graph" {
+  tab = open_page()
+  tab.resize(1400, 760)
+  before = tab.bounding_box(css("#curve-plot"))
+  tab.click("Bounce")
+  tab.type("Tolerance", "1")
+  expect tab.bounding_box(css("#curve-plot")) == before
+}
+
+test "random clicks and keys don't break the page" {
+  set_time_limit(120s)
+  open_page().run_random_steps(150)
 }

@@ -1,5 +1,7 @@
 .editor { flex: 1 }
-.plot { min-height: 290px }
+header { flex-wrap: nowrap }
+header .hint { flex: 1; text-align: right }
+.plot { min-height: 250px }
 
 .curve { stroke: var(--curve); stroke-width: 3 }
 .stop-lines { stroke: var(--stop-marks); stroke-width: 1 }

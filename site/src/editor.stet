@@ -5,7 +5,7 @@ import ./export_panel
 import ./figures
 import ./graph { Drawing, Grid, Mark, Playhead }
 import ./grip { Grip }
-import ./inspector { Inspector }
+import ./inspector { Inspector, PointButtons }
 import ./knob { Knob }
 import ./paths
 import ./playback
@@ -21,6 +21,7 @@ pub view Editor() {
     <header>
       <h2>"Progress"</h2>
       <p class="hint">"Drag the points and handles. Double-click to add a point."</p>
+      <PointButtons/>
     </header>
     <div class="plot" id="curve-plot" on.dblclick={add_point_under(event)}>
       <Grid scale={@scale}>

@@ -49,6 +49,7 @@ pub view ExportPanel() {
           }
         </code_view.Code>
       </tabs.Panel>
+      <p class="hint">{usage(@format)}</p>
     </div>
   </section>
 }
@@ -69,4 +70,10 @@ view ToleranceSlider() {
       on.input={workshop.set_tolerance(value)}
     />
   </label>
+}
+
+table usage(choice: Format) -> Str {
+  :css       => "Give both variables to any transition or animation."
+  :keyframes => "For browsers without linear(). This slides an element by its own width."
+  :json      => "Each stop is a time and a progress, as fractions of the whole."
 }

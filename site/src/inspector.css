@@ -1,4 +1,8 @@
-.inspector { display: flex; flex-wrap: wrap; align-items: end; gap: 8px; padding-top: 10px; border-top: 1px solid var(--border) }
-h3 { width: 62px; padding-bottom: 8px; color: var(--curve); font-size: 14px; white-space: nowrap }
-.linking { padding-bottom: 7px; font-size: 13px }
-.buttons { display: flex; gap: 4px; margin-inline-start: auto }
+.inspector { display: flex; flex-wrap: wrap; gap: 8px; padding-top: 10px; border-top: 1px solid var(--border) }
+h3 { align-self: end; width: 56px; padding-bottom: 8px; color: var(--curve); font-size: 14px; white-space: nowrap }
+.linking { display: grid; gap: 9px; align-content: start; color: var(--muted-foreground); font-size: 12px }
+.buttons { display: flex; margin: -5px -6px -5px 0 }
+
+@media (width < 600px) {
+  h3 { width: 92px }
+}

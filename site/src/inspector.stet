@@ -15,19 +15,22 @@ pub view Inspector() {
   <div class="inspector" role="group" aria-label="Selected point">
     <h3>{workshop.curve.name_of(@index)}</h3>
     <Fields key={@index}/>
-    <div class="buttons">
-      <IconButton
-        label="Add a point"
-        icon={icons.plus}
-        on.click={workshop.add_point_in_widest_segment()}
-      />
-      <IconButton
-        label="Remove this point"
-        icon={icons.trash_2}
-        disabled={@is_pinned}
-        on.click={workshop.remove_point()}
-      />
-    </div>
+  </div>
+}
+
+pub view PointButtons() {
+  <div class="buttons">
+    <IconButton
+      label="Add a point"
+      icon={icons.plus}
+      on.click={workshop.add_point_in_widest_segment()}
+    />
+    <IconButton
+      label="Remove this point"
+      icon={icons.trash_2}
+      disabled={@is_pinned}
+      on.click={workshop.remove_point()}
+    />
   </div>
 }
 
@@ -49,6 +52,7 @@ view Fields() {
   <SpeedField label="Speed before" side={:arriving}/>
   <SpeedField label="Speed after" side={:leaving}/>
   <label class="linking" data-tip="Both handles turn together">
+    "Keep smooth"
     <input
       type="checkbox"
       role="switch"
@@ -56,7 +60,6 @@ view Fields() {
       disabled={@is_pinned}
       on.change={if checked { workshop.smooth(@index) } else { unlink() }}
     />
-    "Keep smooth"
   </label>
 }
 

@@ -7,7 +7,7 @@ import ./workshop
 pub view JoltList() {
   <header>
     <div>
-      <h2>"Jolts"</h2>
+      <h2 class="jolt-count">{workshop.jolts.size.with_noun("jolt", "jolts")}</h2>
       <p class="hint">"Joins where the speed jumps by more than your limit."</p>
     </div>
     <NumberField

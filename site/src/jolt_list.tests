@@ -37,6 +37,7 @@ test "a join is flagged only while its jump is over the limit" {
   expect listed(tab).is_empty()
   enter(tab, "Jolt limit", each("124", "124.9", "-5"))
   expect listed(tab) == ["Start jumps by 125 %/s", "Finish jumps by 125 %/s"]
+  expect tab.texts(css(".jolt-count")) == ["2 jolts"]
   tab.click("Smooth Finish")
   expect listed(tab) == ["Start jumps by 125 %/s"]
 }

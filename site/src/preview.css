@@ -1,4 +1,5 @@
-.samples { display: grid; grid-template: 84px 108px / 104px 1fr 1fr; gap: 6px }
+.preview { flex: 2 auto }
+.samples { flex: 1; display: grid; grid-template: minmax(64px, 1fr) minmax(128px, 2.4fr) / repeat(3, 1fr); gap: 6px }
 
 .sample {
   position: relative;
@@ -10,21 +11,20 @@
   background: light-dark(#1d1838, #0e0d14);
 }
 
-.tall { grid-row: span 2 }
-.long { grid-column: span 2 }
+.long { grid-column: span 3 }
 .sample > span { position: absolute; top: 5px; left: 9px; color: #b3acd9; font-size: 11px }
 
-.box { width: 44px; height: 44px; border-radius: 22%; background: linear-gradient(140deg, #c3b8ff, #7c68ff) }
+.box { width: 52px; height: 52px; border-radius: 22%; background: linear-gradient(140deg, #c3b8ff, #7c68ff) }
 .outline { border-radius: 22%; outline: 1px dashed #ffffff45; outline-offset: -1px }
 
-.track { position: relative; width: 56% }
+.track { position: relative; width: 55%; margin-right: 9% }
 .tick { position: absolute; top: -6px; width: 1px; height: 12px; background: #ffffff55 }
-.sliding { position: absolute; width: 26px; height: 26px; translate: -50% -50% }
+.sliding { position: absolute; width: 30px; height: 30px; translate: -50% -50% }
 
 .phone {
   position: relative;
-  width: 78px;
-  height: 152px;
+  height: min(84%, 150px);
+  aspect-ratio: 0.56;
   overflow: hidden;
   border: 2px solid #ffffff40;
   border-radius: 13px;

@@ -40,17 +40,17 @@ view Samples(progress: F64) {
     role="img"
     aria-label="A panel that opens, and boxes that slide, fade and grow"
   >
-    <div class="sample tall">
-      <span>"Open"</span>
-      <div class="phone">
-        <div class="sheet" style.height="{max(12.0 + progress * 50.0, 0.0)}%"></div>
-      </div>
-    </div>
     <div class="sample long">
       <span>"Slide"</span>
       <div class="track">
         <Ticks/>
         <div class="box sliding" style.left="{progress * 100.0}%"></div>
+      </div>
+    </div>
+    <div class="sample">
+      <span>"Open"</span>
+      <div class="phone">
+        <div class="sheet" style.height="{max(12.0 + progress * 50.0, 0.0)}%"></div>
       </div>
     </div>
     <div class="sample">

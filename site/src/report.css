@@ -1,4 +1,4 @@
-.report { flex: 1 }
+.report { flex: 4 auto }
 header { align-items: start; column-gap: 8px }
 h2 { flex: 1 }
 

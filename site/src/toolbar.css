@@ -15,3 +15,8 @@ h1 span { color: var(--curve) }
   .toolbar { column-gap: 8px }
   .presets { order: 1; width: 100% }
 }
+
+@media (width < 480px) {
+  h1 { font-size: 15px; line-height: 1.1 }
+  h1 span { display: block }
+}
