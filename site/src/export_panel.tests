@@ -1,5 +1,8 @@
+import json
 import test_tabs { BrowserTab, css, open_tab, role }
-import ./driving { enter, path }
+import ./design { Design }
+import ./driving { enter, open_page, path }
+import ./samples { zigzag }
 
 with test_tabs
 
@@ -47,4 +50,13 @@ test "a slide of the tolerance is one step to undo" {
   tab.type("Tolerance", "1")
   tab.click("Undo")
   expect tab.value("Tolerance") == "10"
+}
+
+test "the busiest curve can be edited and exported at the finest tolerance" {
+  tab = open_page()
+  tab.store(:local, "design", json.encode(Design { curve: zigzag(), tolerance: 1 }))
+  tab.press_in("Point 2", "down")
+  copied = copy_code(tab)
+  expect copied.contains("linear( 0 0%, ") and copied.contains(", 1 100% );")
+  expect tab.texts(css(".summary strong")) == ["{copied.split(',').list().size} stops"]
 }

@@ -18,6 +18,19 @@ pub fn tugged(preset: Preset, tugs: [Tug]) -> Curve {
   shape
 }
 
+// This has as many points as a curve may, and swings as far as it may between each two.
+pub fn zigzag() -> Curve {
+  handle = Handle { reach: 40, slope: 0 }
+  var points: List<Point> = [Point { time: 0, progress: 0 }]
+  for i in 1..=22 {
+    progress = if i % 2 == 0 { -1000 } else { 2000 }
+    points.push(Point { time: i * 43, progress, arriving: handle, leaving: handle })
+  }
+
+  points.push(Point { time: 1000, progress: 1000 })
+  Curve.through(points) else panic("these points make a curve")
+}
+
 pub fn one_segment(
   first_reach: Reach,
   first_slope: Slope,

@@ -1,6 +1,6 @@
 // Turns a motion into a short list of stops, with a straight line from each to the next.
 import ./motion { Motion }
-import ./spot { Spot, from_thousandths }
+import ./spot { Spot, from_thousandths, to_thousandths }
 
 // A stop is counted in the last decimal places that are exported, so the line that's measured
 // against the curve is exactly the one that a browser will play.
@@ -73,7 +73,17 @@ fn next_stop(motion: Motion, from: Stop, tolerance: Tolerance) -> Stop {
     limit = best.time + stride
   }
 
-  best
+  prefer_join(motion, from, best, tolerance)
+}
+
+// A line that would end just past a join ends on it instead, so that a bounce really touches down.
+fn prefer_join(motion: Motion, from: Stop, farthest: Stop, tolerance: Tolerance) -> Stop {
+  (index, _) = motion.locate(farthest.spot().time)
+  time = to_thousandths(motion.segments[index].time.at(0.0)) * (full_time / 1000)
+  join = stop_at(motion, time, tolerance)
+  is_just_behind =
+    from.time < join.time and (farthest.time - join.time) * 10 < join.time - from.time
+  if is_just_behind and is_close(motion, from, join, tolerance) { join } else { farthest }
 }
 
 fn stop_at(motion: Motion, time: Int, tolerance: Tolerance) -> Stop {

@@ -1,6 +1,6 @@
 import ./curve { Curve }
 import ./presets { Preset }
-import ./samples { Tug, one_segment, traced, tugged }
+import ./samples { Tug, one_segment, traced, tugged, zigzag }
 
 // Measures the stops against the slow model, and not by the function that chose them.
 fn expect_to_follow(shape: Curve, tolerance: Tolerance, steps: Int) {
@@ -43,3 +43,11 @@ test "the stops follow the narrowest and tallest segment" {
   shape.set_handle(1, :arriving, each(1, 9), each(-100_000, 0, 100_000))
   expect_to_follow(shape, 1, 20_000)
 }
+
+test "a bounce's stops land exactly on its bounces" {
+  stops = Stops.following(Motion(Preset.bounce.curve()), 10)
+  expect stops.list.filter(stop => stop.progress == 10_000).map(stop => stop.time)
+    == [390_000, 750_000, 1_000_000]
+}
+
+test "the stops follow the busiest curve" { expect_to_follow(zigzag(), 1, 4000) }
