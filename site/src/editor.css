@@ -1,7 +1,8 @@
 .editor { flex: 1 }
 header { flex-wrap: nowrap }
+h2 { flex: none }
 header .hint { flex: 1; text-align: right }
-.plot { min-height: 250px }
+.plot { min-height: 240px }
 
 .curve { stroke: var(--curve); stroke-width: 3 }
 .stop-lines { stroke: var(--stop-marks); stroke-width: 1 }

@@ -41,7 +41,11 @@ pub view ExportPanel() {
         view label(choice) { {choice.label} }
       </tabs.Tabs>
       <tabs.Panel id="formats">
-        <code_view.Code text={@code} title={@format.file_name} line_numbers={false}>
+        <code_view.Code
+          text={@code}
+          language={if @format == :json { "json" } else { "css" }}
+          line_numbers={false}
+        >
           view buttons() {
             <viewer_parts.Button on.click={Files.download(File(["{@code}\n"], @format.file_name))}>
               "Download"

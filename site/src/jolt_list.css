@@ -4,7 +4,7 @@ header { display: grid; grid-template-columns: 1fr auto; gap: 12px }
 
 /* The list scrolls, so that a jolt that comes or goes in a drag doesn't resize the graph beside it. */
 @media (width >= 860px) {
-  .jolts { flex: 1; min-height: 80px; contain: size; overflow-y: auto }
+  .jolts { flex: 1; min-height: 56px; contain: size; overflow-y: auto }
 }
 
 li { display: flex; align-items: center; gap: 10px; min-height: 52px; padding: 6px 10px; border-radius: var(--radius) }

@@ -1,5 +1,5 @@
 .preview { flex: 2 auto }
-.samples { flex: 1; display: grid; grid-template: minmax(64px, 1fr) minmax(128px, 2.4fr) / repeat(3, 1fr); gap: 6px }
+.samples { flex: 1; display: grid; grid-template: minmax(64px, 1fr) minmax(110px, 2fr) / repeat(3, 1fr); gap: 6px }
 
 .sample {
   position: relative;

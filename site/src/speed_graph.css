@@ -1,4 +1,4 @@
-.plot { min-height: 150px }
+.plot { min-height: clamp(110px, 17dvh, 200px) }
 
 .speed { stroke: var(--speed); stroke-width: 2.25 }
 .plot .area { fill: color-mix(in srgb, var(--speed) 13%, transparent) }
