@@ -1,11 +1,12 @@
 import test_tabs { css, open_tab, role }
-import ./driving { drawn_curve, ease_path, open_page, panel_path }
+import ./driving { drawn_curve, ease_path, open_page, panel_path, path }
 
 with test_tabs
 
 test "the page opens with a panel's curve, on labeled axes" {
   tab = open_tab("/")
   expect drawn_curve(tab) == panel_path
+  expect path(tab, ".arms.selected") == "M400,-1180 L180,-1180 M400,-1180 L490,-1180"
   expect tab.attribute(role(:img, "Progress against time"), "viewBox") == "0 -1250 1000 1500"
   expect tab.texts(css(".editor .level")) == ["-25%", "0%", "25%", "50%", "75%", "100%", "125%"]
   expect tab.texts(css(".editor .moment")) == ["0 ms", "200 ms", "400 ms", "600 ms", "800 ms"]

@@ -28,6 +28,8 @@ test "a run of arrow keys on one knob is one step" {
   tab.press("ctrl+z")
   tab.press("ctrl+z")
   expect drawn_curve(tab) == panel_path
+  tab.press(each("ctrl+shift+z", "ctrl+y"))
+  expect drawn_curve(tab) == panel_path.replace("1180", "1190")
 }
 
 test "Undo in the middle of a drag takes back only the drag" {

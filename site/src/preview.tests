@@ -25,6 +25,10 @@ test "scrubbing pauses, and puts the samples and both playheads at that moment" 
   expect samples(tab) == [118.0, 1.0, 1.18, 71.0] and tab.texts(css(".clock")) == ["320 ms"]
   expect place(tab, ".editor .playhead-dot") == (40.0, 4.667)
   expect place(tab, ".speed-graph .playhead-dot") == (40.0, 75.0)
+
+  // A steady 125 %/s is an eighth of the way down a graph from 150 to -50.
+  tab.click("Steady")
+  expect place(tab, ".speed-graph .playhead-dot") == (40.0, 12.5)
 }
 
 test "a box that winds up slides backward, but isn't turned inside out" {

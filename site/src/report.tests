@@ -1,5 +1,5 @@
 import test_tabs { BrowserTab, css, open_tab }
-import ./driving { enter, path }
+import ./driving { enter, path, place }
 
 with test_tabs
 
@@ -10,6 +10,7 @@ test "the panel's measures are listed, and marked on the graph" {
   tab = open_tab("/")
   expect measures(tab) == ["18%", "at 320 ms", "619 ms", "to ±2%", "684 %/s", "at 121 ms"]
   expect path(tab, ".overshoot") == "M400,-1180 L400,-1000" and tab.is_visible("18% over")
+  expect (place(tab, ".overshoot-mark").0, place(tab, ".settling-mark").0) == (40.0, 77.393)
   expect path(tab, ".settling").starts_with("M773.93,-1000")
 }
 
