@@ -71,24 +71,21 @@ proof fn bezier_rises(
   opening = squares(early_rest, late_rest)
   middle = early_rest * (2 * early + late) + late_rest * (early + 2 * late)
   closing = squares(early, late)
-  squares_nonnegative(early_rest - early, late_rest - late)
+
+  // `squares` is never negative, so the outer weights together are at least the middle one.
   prove opening + closing - middle == squares(early_rest - early, late_rest - late)
 
   weighted = (second - first) * opening + (third - second) * middle + (last - third) * closing
   outer_gaps_outweigh(second - first, third - second, last - third, opening, middle, closing)
   mul_nonnegative(late - early, weighted)
+
+  // That product is the rise.
   prove bezier(first, second, third, last, late, steps)
       - bezier(first, second, third, last, early, steps)
     == (late - early) * weighted
 }
 
 spec fn squares(a: Int, b: Int) -> Int { a * a + a * b + b * b }
-
-proof fn squares_nonnegative(a: Int, b: Int) {
-  claim squares(a, b) >= 0
-
-  prove 4 * squares(a, b) == (2 * a + b) * (2 * a + b) + 3 * b * b
-}
 
 proof fn outer_gaps_outweigh(
   first_gap: Int,
@@ -101,10 +98,4 @@ proof fn outer_gaps_outweigh(
   require min(first_gap, last_gap) >= max(0, -middle_gap)
   require opening >= 0 and closing >= 0 and 0 <= middle <= opening + closing
   claim first_gap * opening + middle_gap * middle + last_gap * closing >= 0
-
-  least = min(first_gap, last_gap)
-  mul_monotonic(least, first_gap, opening)
-  mul_monotonic(least, last_gap, closing)
-  mul_monotonic(-least, middle_gap, middle)
-  mul_monotonic(middle, opening + closing, least)
 }

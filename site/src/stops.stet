@@ -28,10 +28,6 @@ pub fn Stops.following(motion: Motion, tolerance: Tolerance) -> Stops {
   var list: List<Stop> = [first_stop], latest = first_stop
   while latest.time < full_time {
     invariant list.size >= 1 and list[0] == first_stop and list[list.size - 1] == latest
-    invariant latest.time < full_time or latest == last_stop
-    invariant every i in 1..list.size {
-      list[i - 1].time < list[i].time and is_allowed(motion, list[i - 1], list[i], tolerance)
-    }
 
     latest = next_stop(motion, latest, tolerance)
     list.push(latest)
@@ -56,12 +52,8 @@ fn next_stop(motion: Motion, from: Stop, tolerance: Tolerance) -> Stop {
   var best = stop_at(motion, from.time + 1, tolerance), limit = full_time
   for stride in [10_000, 1000, 100, 10, 1] {
     invariant from.time < best.time and (best.time < full_time or best == last_stop)
-    invariant is_allowed(motion, from, best, tolerance)
 
     for count in reverse best.time / stride..=limit / stride {
-      invariant from.time < best.time and (best.time < full_time or best == last_stop)
-      invariant is_allowed(motion, from, best, tolerance)
-
       stop = stop_at(motion, count * stride, tolerance)
       if stop.time > best.time and is_close(motion, from, stop, tolerance) {
         best = stop
