@@ -26,7 +26,7 @@ body { background: light-dark(#f1f0f7, #0e0d14); font-variant-numeric: tabular-n
   padding: 12px 16px 16px;
 }
 
-main { display: grid; grid-template-columns: minmax(0, 1fr) 330px 290px; gap: 12px }
+main { display: grid; grid-template-columns: minmax(0, 1fr) 330px 300px; gap: 12px }
 .column { display: flex; flex-direction: column; gap: 12px }
 
 @media (width < 1270px) {

@@ -48,7 +48,7 @@ pub view ExportPanel() {
         >
           view buttons() {
             <viewer_parts.Button on.click={Files.download(File(["{@code}\n"], @format.file_name))}>
-              "Download"
+              "Save"
             </viewer_parts.Button>
           }
         </code_view.Code>

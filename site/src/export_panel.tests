@@ -40,7 +40,7 @@ test "the other formats can be copied and downloaded, and have the duration" {
       + `@keyframes slide { 0% { translate: 0% } 100% { translate: 100% } }`
   tab.click(role(:tab, "JSON"))
   expect copy_code(tab) == `{ "duration": 250, "stops": [ [0, 0], [1, 1] ] }`
-  tab.click("Download")
+  tab.click("Save")
   expect tab.downloads().map(file => (file.name, file.text()))
     == [("easing.json", "{tab.copied() else ""}\n")]
 }
