@@ -1,7 +1,6 @@
 import json
 import ./motion { Motion }
-import ./presets { Preset }
-import ./samples { Tug, tugged }
+import ./samples { Sample }
 import ./stops { Stop, Tolerance }
 
 // Reads a number exactly, in units of one of its decimal places.
@@ -29,12 +28,8 @@ fn read_back(format: Format, code: Str) -> List<Stop> {
   found
 }
 
-test "every format gives the stops exactly" (
-  preset: Preset,
-  tugs: List<Tug>,
-  tolerance: Tolerance,
-) {
-  stops = Stops.following(Motion(tugged(preset, tugs)), tolerance)
+test "every format gives the stops exactly" (sample: Sample, tolerance: Tolerance) {
+  stops = Stops.following(Motion(sample.curve()), tolerance)
   for format in Format.all {
     expect read_back(format, format.write(stops, 800)) == stops.list
   }

@@ -1,5 +1,5 @@
 import ./presets { Preset }
-import ./samples { Tug, one_segment, traced, tugged }
+import ./samples { Sample, one_segment, traced }
 
 test "Ease matches CSS's ease-in-out" {
   motion = Motion(Preset.ease.curve())
@@ -26,11 +26,8 @@ test "the motion settles when it last enters the band, and touching its edge isn
   expect 0.63 < spring.settling_time(0.039) < 0.66
 }
 
-test "progress matches a slow model, in which time only goes forward" (
-  preset: Preset,
-  tugs: List<Tug>,
-) {
-  shape = tugged(preset, tugs)
+test "progress matches a slow model, in which time only goes forward" (sample: Sample) {
+  shape = sample.curve()
   motion = Motion(shape)
   var latest = 0.0
   for (time, progress) in traced(shape, 40) {
@@ -40,8 +37,8 @@ test "progress matches a slow model, in which time only goes forward" (
   }
 }
 
-test "the measures match a slow model" (preset: Preset, tugs: List<Tug>) {
-  shape = tugged(preset, tugs)
+test "the measures match a slow model" (sample: Sample) {
+  shape = sample.curve()
   (motion, spots) = (Motion(shape), traced(shape, 4000))
   highest = spots.map(spot => spot.1).max() else panic("there are spots")
   expect (motion.overshoot()?.progress else 1.0).is_near(highest, 1e-4)

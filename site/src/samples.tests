@@ -1,13 +1,26 @@
 // Curves for other tests, and a slow model of them that shares no code with Motion.
+import random { Rng }
 import ./curve { Curve, Handle, Point, Progress, Reach, Slope, Time }
 import ./presets { Preset }
+
+pub type PointCount = Int where 2 <= it <= curve.max_points
+
+// A test that takes one of these is run on generated curves. Any curve at all can be `scattered`.
+pub type Sample = tugged(Preset, List<Tug>) | scattered(size: PointCount, seed: u32)
+
+pub fn Sample.curve(self) -> Curve {
+  match self {
+    :tugged(preset, tugs) => tugged(preset, tugs)
+    :scattered(size, seed) => scattered(size, seed)
+  }
+}
 
 pub type Index = Int where 0 <= it <= 5
 
 // Each tug moves one point and both of its handles.
 pub data Tug { index: Index, time: Time, progress: Progress, arriving: Handle, leaving: Handle }
 
-pub fn tugged(preset: Preset, tugs: [Tug]) -> Curve {
+fn tugged(preset: Preset, tugs: [Tug]) -> Curve {
   var shape = preset.curve()
   for tug in tugs {
     shape.move_point(tug.index, tug.time, tug.progress)
@@ -16,6 +29,57 @@ pub fn tugged(preset: Preset, tugs: [Tug]) -> Curve {
   }
 
   shape
+}
+
+// Generated lists are short and generated numbers are small, so this draws its own from a seed.
+pub fn scattered(size: PointCount, seed: u32) -> Curve {
+  var rng = random.stream(seed, size)
+  slack = curve.whole - (size - 1) * curve.min_gap
+  var delays: List<Int> = [0, slack]
+  for _ in 2..size { delays.push(draw(edit rng, 0, slack)) }
+
+  delays.sort()
+  times = List.filled_by(size, i => i * curve.min_gap + delays[i])
+  steepest = if rng.chance(0.5) { 3000 } else { curve.max_slope }
+  var points: List<Point> = [Point { time: 0, progress: 0 }]
+  for time in times[1..size - 1] {
+    progress = draw(edit rng, curve.min_progress, curve.max_progress)
+    points.push(Point { time, progress, is_linked: rng.chance(0.3) })
+  }
+
+  points.push(Point { time: curve.whole, progress: curve.whole })
+  for i in 1..size {
+    width = times[i] - times[i - 1]
+    points[i - 1].leaving = draw_handle(edit rng, width, steepest)
+    points[i].arriving = draw_handle(edit rng, width, steepest)
+    if points[i - 1].is_linked { points[i - 1].leaving.slope = points[i - 1].arriving.slope }
+  }
+
+  Curve.through(points) else panic("these points make a curve")
+}
+
+fn draw_handle(edit rng: Rng, width: Int, steepest: Int) -> Handle {
+  Handle { reach: draw(edit rng, 1, width - 1), slope: draw(edit rng, -steepest, steepest) }
+}
+
+// Mistakes gather at the ends of a range, so a quarter of the draws are there.
+fn draw(edit rng: Rng, low: Int, high: Int) -> Int {
+  match rng.below(8) {
+    0 => low
+    1 => high
+    else => low + rng.below(high - low + 1)
+  }
+}
+
+test "scattered curves reach every limit, even with all 24 points" {
+  shapes = List.filled_by(100, seed => scattered(24, u32(seed)).points)
+  expect shapes.all(points => points.size == 24)
+  pairs = shapes.flat_map(points => List.filled_by(23, i => (points[i], points[i + 1])))
+  expect pairs.any(((a, b)) => b.time - a.time == 10)
+  expect pairs.any(((a, b)) => (b.progress - a.progress).abs() == 3000)
+  expect pairs.any(((a, b)) => a.leaving.reach + b.arriving.reach == 2 * (b.time - a.time - 1))
+  expect pairs.any(((a, _)) => a.leaving == Handle { reach: 1, slope: -100_000 })
+  expect pairs.any(((a, b)) => a.is_linked and not b.is_linked)
 }
 
 // This has as many points as a curve may, and swings as far as it may between each two.

@@ -2,7 +2,7 @@ import ./curve { Time }
 import ./joins
 import ./motion { Motion }
 import ./presets { Preset }
-import ./samples { Tug, traced, tugged }
+import ./samples { Sample, traced }
 
 test "a new point leaves a preset's shape as it was, to a fifth of a percent" {
   shape = each(Preset.all).curve()
@@ -13,8 +13,13 @@ test "a new point leaves a preset's shape as it was, to a fifth of a percent" {
   expect traced(shape, 50).all(spot => motion.progress_at(spot.0).is_near(spot.1, 0.002))
 }
 
-test "a new point never makes or changes a jolt" (preset: Preset, tugs: List<Tug>, time: Time) {
-  shape = tugged(preset, tugs)
+test "a new point never makes or changes a jolt" (sample: Sample, time: Time) {
+  shape = sample.curve()
+  if shape.points.size == 24 {
+    expect at_time(shape, time) fails Refusal.full
+    return
+  }
+
   if shape.points.any(point => (point.time - time).abs() < 10) {
     expect at_time(shape, time) fails Refusal.crowded
     return

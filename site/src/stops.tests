@@ -1,6 +1,6 @@
 import ./curve { Curve }
 import ./presets { Preset }
-import ./samples { Tug, one_segment, traced, tugged, zigzag }
+import ./samples { Sample, one_segment, traced, zigzag }
 
 // Measures the stops against the slow model, and not by the function that chose them.
 fn expect_to_follow(shape: Curve, tolerance: Tolerance, steps: Int) {
@@ -22,12 +22,8 @@ test "a parabola gets the fewest stops that can lie on it" {
   expect stops.list.size == 6
 }
 
-test "the stops follow any curve within the tolerance" (
-  preset: Preset,
-  tugs: List<Tug>,
-  tolerance: Tolerance,
-) {
-  expect_to_follow(tugged(preset, tugs), tolerance, 4000)
+test "the stops follow any curve within the tolerance" (sample: Sample, tolerance: Tolerance) {
+  expect_to_follow(sample.curve(), tolerance, 4000)
 }
 
 test "the stops follow the sharpest curves within the finest tolerance" {
