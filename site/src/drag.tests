@@ -1,5 +1,6 @@
-import ./curve { Handle }
+import ./curve { Handle, Side }
 import ./presets { Preset }
+import ./samples { Sample }
 
 // The panel's graph spans 150%, so on this one a pixel is a thousandth each way.
 fn pointer(right: F64, up: F64) -> Pointer {
@@ -42,4 +43,23 @@ test "a linked handle keeps its length as it turns" {
 test "a handle that's pulled behind its point stays ahead of it" {
   point = dragged(Grip { index: 2, side: :leaving }, [(-400.0, -548.0)]).points[2]
   expect point.leaving == Handle { reach: 5, slope: -100_000 }
+}
+
+test "wherever a knob is dragged, every handle is shown between its own two points" (
+  sample: Sample,
+  side: Side?,
+  right: i16,
+  up: i16,
+) {
+  shape = sample.curve()
+  for index in 0..shape.points.size {
+    var drag = Drag(shape, Grip { index, side }, pointer(0.0, 0.0))
+    drag.move_to(pointer(F64(right), F64(up)))
+    for i in 1..shape.points.size {
+      (from, to) = (Grip { index: i - 1 }.spot(drag.curve), Grip { index: i }.spot(drag.curve))
+      for handle in [Grip { index: i - 1, side: :leaving }, Grip { index: i, side: :arriving }] {
+        expect from.time < handle.spot(drag.curve).time < to.time
+      }
+    }
+  }
 }

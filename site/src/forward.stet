@@ -2,7 +2,7 @@
 //
 // A Curve's claims only say where its points and handles are. The two handles of a segment may
 // cross, so it isn't obvious that the line between them can't double back. Nothing here is built.
-import ./curve { Curve }
+import ./curve { Curve, Point }
 
 // A cubic Bézier's value, `step` of `steps` along it, multiplied by the cube of `steps`.
 spec fn bezier(first: Int, second: Int, third: Int, last: Int, step: Int, steps: Int) -> Int {
@@ -13,18 +13,17 @@ spec fn bezier(first: Int, second: Int, third: Int, last: Int, step: Int, steps:
     + last * step * step * step
 }
 
+// The times of a segment's four control points. paths.stet claims to draw exactly these, and
+// played.stet proves that they're the ones that are played.
+pub spec fn control_times(from: Point, to: Point) -> (Int, Int, Int, Int) {
+  (from.time, from.time + from.leaving.reach, to.time - to.arriving.reach, to.time)
+}
+
 spec fn time_along(curve: Curve, segment: Int, step: Int, steps: Int) -> Int {
   require 0 <= segment < curve.points.size - 1
 
-  (from, to) = (curve.points[segment], curve.points[segment + 1])
-  bezier(
-    from.time,
-    from.time + from.leaving.reach,
-    to.time - to.arriving.reach,
-    to.time,
-    step,
-    steps,
-  )
+  (first, second, third, last) = control_times(curve.points[segment], curve.points[segment + 1])
+  bezier(first, second, third, last, step, steps)
 }
 
 // However finely a segment is divided, a later step is never at an earlier time.
@@ -39,16 +38,8 @@ pub proof fn time_never_runs_backward(
   require 0 <= early <= late <= steps
   claim time_along(curve, segment, early, steps) <= time_along(curve, segment, late, steps)
 
-  (from, to) = (curve.points[segment], curve.points[segment + 1])
-  bezier_rises(
-    from.time,
-    from.time + from.leaving.reach,
-    to.time - to.arriving.reach,
-    to.time,
-    early,
-    late,
-    steps,
-  )
+  (first, second, third, last) = control_times(curve.points[segment], curve.points[segment + 1])
+  bezier_rises(first, second, third, last, early, late, steps)
 }
 
 // The rise between two steps is a weighted sum of the three gaps between the control values. Only

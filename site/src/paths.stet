@@ -1,18 +1,39 @@
 // SVG paths for the graphs. Each is drawn in thousandths, with its heights negated, since SVG's
 // y axis points down.
-import ./curve { Curve }
+import ./curve { Curve, Point }
 import ./figures
+import ./forward
 import ./spot { Spot }
 
 pub fn of_curve(curve: Curve) -> Text {
+  spec points = curve.points
+  claim result.bytes
+    == "M0,0".bytes
+      + range_list(1, points.size).flat_map(i => segment(points[i - 1], points[i]).bytes)
+
   var path = "M0,0"
-  for i in 1..curve.points.size {
-    (from, to) = (curve.points[i - 1], curve.points[i])
-    spots = [Spot.of_handle(from, :leaving), Spot.of_handle(to, :arriving), Spot.of_point(to)]
-    path.add(" C{spots.map(coordinates).join(" ")}")
-  }
+  for i in 1..curve.points.size { path.add(segment(curve.points[i - 1], curve.points[i])) }
 
   path
+}
+
+// The times that are drawn are the very ones that are proved to run forward.
+fn segment(from: Point, to: Point) -> Text {
+  spec times = forward.control_times(from, to)
+  spec drawn = heights(from, to)
+  claim result == " C{times.1},{drawn.0} {times.2},{drawn.1} {times.3},{drawn.2}"
+
+  (second, third, last) = heights(from, to)
+  (leaves_until, arrives_from) = (from.time + from.leaving.reach, to.time - to.arriving.reach)
+  " C{leaves_until},{second} {arrives_from},{third} {to.time},{last}"
+}
+
+fn heights(from: Point, to: Point) -> (Text, Text, Text) {
+  (
+    thousandths(-Spot.of_handle(from, :leaving).progress),
+    thousandths(-Spot.of_handle(to, :arriving).progress),
+    thousandths(-Spot.of_point(to).progress),
+  )
 }
 
 pub fn through(spots: [Spot]) -> Text { "M{spots.map(coordinates).join(" L")}" }

@@ -111,14 +111,7 @@ pub fn one_segment(
 pub fn traced(shape: Curve, steps: Int) -> List<(F64, F64)> {
   var spots = List<(F64, F64)>()
   for i in 1..shape.points.size {
-    (a, b) = (shape.points[i - 1], shape.points[i])
-    times = [a.time, a.time + a.leaving.reach, b.time - b.arriving.reach, b.time]
-    heights = [
-      a.progress * 1000,
-      a.progress * 1000 + a.leaving.reach * a.leaving.slope,
-      b.progress * 1000 - b.arriving.reach * b.arriving.slope,
-      b.progress * 1000,
-    ]
+    (times, heights) = controls(shape.points[i - 1], shape.points[i])
     for step in 0..=steps {
       share = F64(step) / F64(steps)
       spots.push((blend(times, share) / 1e3, blend(heights, share) / 1e6))
@@ -126,6 +119,18 @@ pub fn traced(shape: Curve, steps: Int) -> List<(F64, F64)> {
   }
 
   spots
+}
+
+// Returns a segment's control times in thousandths, and its control heights in millionths.
+pub fn controls(a: Point, b: Point) -> (List<Int>, List<Int>) {
+  times = [a.time, a.time + a.leaving.reach, b.time - b.arriving.reach, b.time]
+  heights = [
+    a.progress * 1000,
+    a.progress * 1000 + a.leaving.reach * a.leaving.slope,
+    b.progress * 1000 - b.arriving.reach * b.arriving.slope,
+    b.progress * 1000,
+  ]
+  (times, heights)
 }
 
 fn blend(values: [Int], share: F64) -> F64 {
