@@ -23,12 +23,30 @@ spec fn speeds_differ_by_more(point: Point, duration: Int, limit: Int) -> Bool {
   after - before > limit * duration or before - after > limit * duration
 }
 
+// A shown speed is within a half of the exact one.
+spec fn is_nearest_speed(shown: Int, slope: Int, duration: Int) -> Bool {
+  -duration <= 2 * (shown * duration - 100 * slope) <= duration
+}
+
 // Returns a join for each of the curve's points, in their order.
 pub fn find(curve: Curve, duration: Milliseconds, limit: JoltLimit) -> List<Join> {
   claim result.size == curve.points.size
   claim every i, point in curve.points {
     result[i].is_flagged == speeds_differ_by_more(point, duration, limit)
   }
+
+  // A join is at its point's time, and its jump is the least limit that wouldn't flag it.
+  claim every i, point in curve.points {
+    result[i].time == point.time
+      and is_nearest_speed(result[i].before, point.arriving.slope, duration)
+      and is_nearest_speed(result[i].after, point.leaving.slope, duration)
+      and speeds_differ_by_more(point, duration, result[i].jump - 1)
+      and not speeds_differ_by_more(point, duration, result[i].jump)
+  }
+
+  // The motion comes from rest and goes to rest, and a join's three figures agree but for rounding.
+  claim result[0].before == 0 and result[result.size - 1].after == 0
+  claim every join in result { ((join.after - join.before).abs() - join.jump).abs() <= 1 }
 
   // The figure beside a flag never contradicts it, and a point that's kept smooth is never flagged.
   claim every join in result { join.is_flagged == (join.jump > limit) }
@@ -49,6 +67,8 @@ fn measure(point: Point, duration: Milliseconds, limit: JoltLimit) -> Join {
 }
 
 pub fn speed(slope: Slope, duration: Milliseconds) -> Int {
+  claim is_nearest_speed(result, slope, duration)
+
   size = (slope.abs() * 100 + duration / 2) / duration
   if slope < 0 { -size } else { size }
 }

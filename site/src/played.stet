@@ -47,6 +47,7 @@ pub proof fn played_time_never_runs_backward(curve: Curve, index: Int, early: F6
 // Nor can it at a join, since each segment runs from its own point's time to the next one's.
 pub proof fn played_segments_meet_at_points(curve: Curve, index: Int) {
   require 0 <= index < curve.points.size - 1
+
   spec time = played(curve, index).time
   claim (time.at(0.0) - F64(curve.points[index].time) / 1000.0).abs() <= 1e-12
   claim (time.at(1.0) - F64(curve.points[index + 1].time) / 1000.0).abs() <= 1e-12
