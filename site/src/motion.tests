@@ -1,3 +1,4 @@
+import random
 import ./presets { Preset }
 import ./samples { Sample, one_segment, traced }
 
@@ -50,5 +51,26 @@ test "the measures match a slow model" (sample: Sample) {
   top = motion.top_speed().speed.abs()
   for i in 1..spots.size {
     expect (spots[i].1 - spots[i - 1].1).abs() <= top * (spots[i].0 - spots[i - 1].0) + 1e-9
+  }
+}
+
+// The claims about stops rest on this measurement, so it's tried on lines that they'd never choose.
+test "the gap from any line matches a slow model" (sample: Sample, seed: u32) {
+  (motion, spots) = (Motion(sample.curve()), traced(sample.curve(), 1000))
+  var rng = random.new(seed)
+  for _ in 0..10 {
+    first = rng.below(spots.size - 2)
+    last = min(first + 2 + rng.below(3000), spots.size - 1)
+    from = Spot { time: spots[first].0, progress: spots[first].1 + rng.normal() / 100.0 }
+    to = Spot { time: spots[last].0, progress: spots[last].1 + rng.normal() / 100.0 }
+    gaps = spots[first..=last].map(((time, progress)) => {
+      share = (time - from.time) / (to.time - from.time)
+      ((1.0 - share) * from.progress + share * to.progress - progress).abs()
+    })
+
+    widest = gaps.max() else panic("there are spots")
+
+    // The model's steps can fall a little to each side of a peak.
+    expect widest - 1e-7 <= motion.gap_from_line(from, to) <= widest + 2e-4
   }
 }

@@ -22,7 +22,7 @@ pub type Stops { pub readonly list: List<Stop> }
 
 pub fn Stops.following(motion: Motion, tolerance: Tolerance) -> Stops {
   claim every i in 1..result.list.size {
-    is_allowed(motion, result.list[i - 1], result.list[i], tolerance)
+    is_within(motion, result.list[i - 1], result.list[i], tolerance)
   }
 
   var list: List<Stop> = [first_stop], latest = first_stop
@@ -36,10 +36,8 @@ pub fn Stops.following(motion: Motion, tolerance: Tolerance) -> Stops {
   Stops { list }
 }
 
-// A line that lasts a millionth of the time can't be divided. A curve's limits on slope and reach
-// keep it from bending much in so short a time, which the tests try on the sharpest curves.
-spec fn is_allowed(motion: Motion, from: Stop, to: Stop, tolerance: Tolerance) -> Bool {
-  is_close(motion, from, to, tolerance) or to.time == from.time + 1
+spec fn is_within(motion: Motion, from: Stop, to: Stop, tolerance: Tolerance) -> Bool {
+  motion.gap_from_line(from.spot(), to.spot()) <= F64(tolerance) / 1000.0
 }
 
 // Finds the farthest stop that one line can reach. It tries whole percents first, and only adds a
@@ -47,11 +45,12 @@ spec fn is_allowed(motion: Motion, from: Stop, to: Stop, tolerance: Tolerance) -
 fn next_stop(motion: Motion, from: Stop, tolerance: Tolerance) -> Stop {
   require from.time < full_time
   claim from.time < result.time and (result.time < full_time or result == last_stop)
-  claim is_allowed(motion, from, result, tolerance)
+  claim is_within(motion, from, result, tolerance)
 
   var best = stop_at(motion, from.time + 1, tolerance), limit = full_time
   for stride in [10_000, 1000, 100, 10, 1] {
     invariant from.time < best.time and (best.time < full_time or best == last_stop)
+    invariant best.time == from.time + 1 or is_within(motion, from, best, tolerance)
 
     for count in reverse best.time / stride..=limit / stride {
       stop = stop_at(motion, count * stride, tolerance)
@@ -63,6 +62,13 @@ fn next_stop(motion: Motion, from: Stop, tolerance: Tolerance) -> Stop {
 
     if best.time - from.time >= 10 * stride { break }
     limit = best.time + stride
+  }
+
+  // The search began from a line of one millionth, which it never measured. A curve's limits on
+  // slope and reach keep it from bending much in so short a time, which the tests try at their
+  // worst.
+  if best.time == from.time + 1 and not is_close(motion, from, best, tolerance) {
+    panic("no curve bends past the tolerance in a millionth of the time")
   }
 
   prefer_join(motion, from, best, tolerance)

@@ -1,4 +1,4 @@
-import ./curve { Curve }
+import ./curve { Curve, max_slope }
 import ./presets { Preset }
 import ./samples { Sample, one_segment, traced, zigzag }
 
@@ -47,3 +47,37 @@ test "a bounce's stops land exactly on its bounces" {
 }
 
 test "the stops follow the busiest curve" { expect_to_follow(zigzag(), 1, 4000) }
+
+// Returns the widest gap of the lines that last a millionth, and start within 40 of a time.
+fn widest_shortest_line(motion: Motion, near: F64) -> F64 {
+  middle = (near * F64(full_time)).to_int() else panic("a time is finite")
+  var widest = 0.0
+  for time in max(middle - 40, 0)..min(middle + 40, full_time) {
+    (from, to) = (stop_at(motion, time, 1), stop_at(motion, time + 1, 1))
+    widest = max(widest, motion.gap_from_line(from.spot(), to.spot()))
+  }
+
+  widest
+}
+
+// A curve is sharpest where its time moves slowest, which is at a point or where its handles cross.
+fn expect_shortest_lines_to_fit(shape: Curve) {
+  motion = Motion(shape)
+  for segment in motion.segments {
+    places = List.filled_by(1001, i => F64(i) / 1000.0)
+    slowest = places.min_by(u => segment.time.rate(u)) else panic("there are places")
+    for u in [0.0, slowest, 1.0] {
+      expect widest_shortest_line(motion, segment.time.at(u)) <= 0.0005
+    }
+  }
+}
+
+test "a line of a millionth uses at most half the finest tolerance, on the sharpest curves" {
+  reaches = (each(1, 990, 998, 999), each(1, 990, 998, 999))
+  slopes = (each(-max_slope, max_slope), each(-max_slope, max_slope))
+  expect_shortest_lines_to_fit(one_segment(reaches.0, slopes.0, reaches.1, slopes.1))
+}
+
+test "a line of a millionth uses at most half the finest tolerance, on any curve" (sample: Sample) {
+  expect_shortest_lines_to_fit(sample.curve())
+}
