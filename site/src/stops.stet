@@ -21,19 +21,38 @@ pub type Stops { pub readonly list: List<Stop> }
   claim every i in 1..@list.size { @list[i - 1].time < @list[i].time }
 
 pub fn Stops.following(motion: Motion, tolerance: Tolerance) -> Stops {
-  claim every i in 1..result.list.size {
-    is_within(motion, result.list[i - 1], result.list[i], tolerance)
-  }
+  claim stays_within(motion, result.list, tolerance)
+  claim has_no_spare_stop(motion, result.list, tolerance)
 
   var list: List<Stop> = [first_stop], latest = first_stop
   while latest.time < full_time {
     invariant list.size >= 1 and list[0] == first_stop and list[list.size - 1] == latest
+    invariant stays_within(motion, list, tolerance) and has_no_spare_stop(motion, list, tolerance)
 
     latest = next_stop(motion, latest, tolerance)
+
+    // The search doesn't try every time, so an earlier stop may turn out to reach this one.
+    while list.size >= 2 and is_close(motion, list[list.size - 2], latest, tolerance) {
+      invariant stays_within(motion, list, tolerance) and has_no_spare_stop(motion, list, tolerance)
+      invariant list.size >= 1 and is_within(motion, list[list.size - 1], latest, tolerance)
+      invariant list[0] == first_stop and list[list.size - 1].time < latest.time
+
+      _ = list.pop()
+    }
+
     list.push(latest)
   }
 
   Stops { list }
+}
+
+spec fn stays_within(motion: Motion, list: [Stop], tolerance: Tolerance) -> Bool {
+  every i in 1..list.size { is_within(motion, list[i - 1], list[i], tolerance) }
+}
+
+// A stop would be spare if a line could go straight from the one before it to the one after.
+spec fn has_no_spare_stop(motion: Motion, list: [Stop], tolerance: Tolerance) -> Bool {
+  every i in 2..list.size { not is_within(motion, list[i - 2], list[i], tolerance) }
 }
 
 spec fn is_within(motion: Motion, from: Stop, to: Stop, tolerance: Tolerance) -> Bool {

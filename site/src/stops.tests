@@ -1,6 +1,6 @@
-import ./curve { Curve, max_slope }
+import ./curve { Curve, Handle, Point, max_slope }
 import ./presets { Preset }
-import ./samples { Sample, one_segment, traced, zigzag }
+import ./samples { Sample, one_segment, scattered, traced, zigzag }
 
 // Measures the stops against the slow model, and not by the function that chose them.
 fn expect_to_follow(shape: Curve, tolerance: Tolerance, steps: Int) {
@@ -80,4 +80,57 @@ test "a line of a millionth uses at most half the finest tolerance, on the sharp
 
 test "a line of a millionth uses at most half the finest tolerance, on any curve" (sample: Sample) {
   expect_shortest_lines_to_fit(sample.curve())
+}
+
+// Tries every way to put stops on the slow model's spots, and returns the fewest lines that do.
+fn fewest_lines(shape: Curve, tolerance: Tolerance) -> Int {
+  (spots, room) = (traced(shape, 6000 / shape.points.size), F64(tolerance) / 1000.0)
+  var fewest = List.filled_by(spots.size, i => i)
+  for from, (start, height) in spots {
+    // A line passes near enough to every spot so far if its slope is between these.
+    var least = -1e99, most = 1e99
+    for to in from + 1..spots.size {
+      (run, rise) = (max(spots[to].0 - start, 1e-15), spots[to].1 - height)
+      if least <= rise / run <= most { fewest[to] = min(fewest[to], fewest[from] + 1) }
+      least = max(least, (rise - room) / run)
+      most = min(most, (rise + room) / run)
+      if least > most { break }
+    }
+  }
+
+  fewest[spots.size - 1]
+}
+
+fn lines(shape: Curve, tolerance: Tolerance) -> Int {
+  Stops.following(Motion(shape), tolerance).list.size - 1
+}
+
+test "no curve gets far more stops than it needs" (sample: Sample, tolerance: Tolerance) {
+  fewest = fewest_lines(sample.curve(), tolerance)
+  expect lines(sample.curve(), tolerance) <= fewest + fewest / 3 + 3
+}
+
+// One curve can be unlucky, so a total is held to much less.
+test "over curves of every size, the stops are within 8% of the fewest" {
+  tolerance = each(1, 10, 50)
+  shapes = List.filled_by(23, i => scattered(i + 2, 0)) + Preset.all.map(preset => preset.curve())
+  fewest = shapes.sum(shape => fewest_lines(shape, tolerance))
+  expect shapes.sum(shape => lines(shape, tolerance)) * 100 <= fewest * 108
+}
+
+// One would do, but the spec asks for a short list and not for the shortest.
+test "two straight lines that meet between whole percents get at most two stops there" {
+  (rising, level) = (Handle { reach: 50, slope: 8000 }, Handle { reach: 50, slope: 0 })
+  shape = Curve.through([
+    Point { time: 0, progress: 0, leaving: rising },
+    Point { time: 125, progress: 1000, arriving: rising, leaving: level },
+    Point { time: 1000, progress: 1000, arriving: level },
+  ]) else panic("these points make a curve")
+  expect Stops.following(Motion(shape), 10).list.size <= 4
+}
+
+test "a stop that a later one makes needless is dropped" {
+  // The search first stops at 8.5%.
+  stops = Stops.following(Motion(Preset.spring.curve()), 12)
+  expect stops.list.size == 15 and stops.list.all(stop => stop.time != 85_000)
 }
