@@ -1,6 +1,6 @@
 import random
 import ./presets { Preset }
-import ./samples { Sample, one_segment, traced }
+import ./samples { Sample, controls, one_segment, tangent, traced }
 
 test "Ease matches CSS's ease-in-out" {
   motion = Motion(Preset.ease.curve())
@@ -43,6 +43,9 @@ test "the measures match a slow model" (sample: Sample) {
   (motion, spots) = (Motion(shape), traced(shape, 4000))
   highest = spots.map(spot => spot.1).max() else panic("there are spots")
   expect (motion.overshoot()?.progress else 1.0).is_near(highest, 1e-4)
+  if motion.overshoot() is some(peak) {
+    expect motion.progress_at(peak.time).is_near(peak.progress, 1e-7)
+  }
 
   outside = spots.find_last_where(spot => (spot.1 - 1.0).abs() > 0.0205) else panic("0 is outside")
   expect spots[outside].0 - 1e-9 <= motion.settling_time(0.0205) <= spots[outside + 1].0 + 1e-9
@@ -73,4 +76,81 @@ test "the gap from any line matches a slow model" (sample: Sample, seed: u32) {
     // The model's steps can fall a little to each side of a peak.
     expect widest - 1e-7 <= motion.gap_from_line(from, to) <= widest + 2e-4
   }
+}
+
+// Returns the slow model's top speed, in either direction. A peak can be far narrower than a step,
+// so this closes in on each one.
+fn fastest(shape: Curve) -> F64 {
+  var top = 0.0
+  for i in 1..shape.points.size {
+    (times, heights) = controls(shape.points[i - 1], shape.points[i])
+    speeds = List.filled_by(501, step => tangent(times, heights, F64(step) / 500.0).1.abs())
+    for step, speed in speeds {
+      (before, after) = (max(step - 1, 0), min(step + 1, 500))
+      if speed < speeds[before] or speed < speeds[after] { continue }
+      top = max(top, peak_between(times, heights, F64(before) / 500.0, F64(after) / 500.0))
+    }
+
+    top = max(top, max(speeds[0], speeds[500]))
+  }
+
+  top
+}
+
+fn peak_between(times: [Int], heights: [Int], from: F64, to: F64) -> F64 {
+  var low = from, high = to
+  for _ in 0..60 {
+    (early, late) = ((2.0 * low + high) / 3.0, (low + 2.0 * high) / 3.0)
+    is_rising = tangent(times, heights, early).1.abs() < tangent(times, heights, late).1.abs()
+    if is_rising { low = early } else { high = late }
+  }
+
+  tangent(times, heights, low).1.abs()
+}
+
+// Whether the slow model has this speed at this time. At a join, either side will do.
+fn is_true_reading(shape: Curve, reading: Reading) -> Bool {
+  for i in 1..shape.points.size {
+    (times, heights) = controls(shape.points[i - 1], shape.points[i])
+    if not F64(times[0]) - 1e-9 <= reading.time * 1e3 <= F64(times[3]) + 1e-9 { continue }
+    var low = 0.0, high = 1.0
+    for _ in 0..50 {
+      middle = (low + high) / 2.0
+      if tangent(times, heights, middle).0 < reading.time { low = middle } else { high = middle }
+    }
+
+    if is_same_speed(reading.speed, tangent(times, heights, low).1) { return true }
+  }
+
+  false
+}
+
+fn is_same_speed(a: F64, b: F64) -> Bool { a.is_near(b, 1e-6 * (1.0 + b.abs())) }
+
+fn expect_true_top_speed(shape: Curve) {
+  top = Motion(shape).top_speed()
+  expect is_same_speed(top.speed.abs(), fastest(shape))
+  expect is_true_reading(shape, top)
+}
+
+test "the top speed is neither too low nor too high, and is reached when it says" (sample: Sample) {
+  expect_true_top_speed(sample.curve())
+}
+
+test "the top speed is right on the sharpest curves" {
+  expect_true_top_speed(
+    one_segment(each(1, 999), each(-100_000, 0, 100_000), each(1, 999), each(-100_000, 0, 100_000))
+  )
+}
+
+test "the graphed speeds are in order, and they and the playhead's are true" (sample: Sample) {
+  (shape, motion) = (sample.curve(), Motion(sample.curve()))
+  var latest = 0.0
+  for reading in motion.speeds() {
+    expect reading.time >= latest - 1e-12 and is_true_reading(shape, reading)
+    expect is_true_reading(shape, Reading { ..reading, speed: motion.speed_at(reading.time) })
+    latest = reading.time
+  }
+
+  expect latest.is_near(1.0, 1e-12)
 }

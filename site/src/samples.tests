@@ -121,6 +121,14 @@ pub fn traced(shape: Curve, steps: Int) -> List<(F64, F64)> {
   spots
 }
 
+// Returns the time and the speed at a share of the way along a segment. The last line of de
+// Casteljau's construction is the tangent there.
+pub fn tangent(times: [Int], heights: [Int], share: F64) -> (F64, F64) {
+  run = blend(times[1..], share) - blend(times[..3], share)
+  rise = blend(heights[1..], share) - blend(heights[..3], share)
+  (blend(times, share) / 1e3, rise / run / 1e3)
+}
+
 // Returns a segment's control times in thousandths, and its control heights in millionths.
 pub fn controls(a: Point, b: Point) -> (List<Int>, List<Int>) {
   times = [a.time, a.time + a.leaving.reach, b.time - b.arriving.reach, b.time]
