@@ -1,7 +1,11 @@
 import test_tabs
 import ./driving { drawn_curve, ease_path, enter, open_page, panel_path }
+import ./paths
+import ./samples { scattered }
 
 with test_tabs
+
+const refusal = "That link is damaged, so its curve wasn't opened."
 
 fn link_to_quick_ease() -> Text {
   tab = open_page(browser: "sender")
@@ -37,6 +41,102 @@ test "a link asks before it replaces someone's work" {
 
 test "a link that's been cut short says so" {
   tab = open_page(address: link_to_quick_ease().first_bytes(60))
-  expect tab.is_visible("That link is damaged, so its curve wasn't opened.")
+  expect tab.is_visible(refusal)
   expect drawn_curve(tab) == panel_path
+}
+
+fn link_to(design: Str) -> Text { "/#design={codec.base64_url(design)}" }
+
+// This is written out, so that links which have been sent go on working.
+const sound_design = `{"curve":{"points":[`
+  + `{"time":0,"progress":0,"leaving":{"reach":5,"slope":0}},`
+  + `{"time":400,"progress":1200,"is_linked":true,`
+  + `"arriving":{"reach":6,"slope":500},"leaving":{"reach":7,"slope":500}},`
+  + `{"time":1000,"progress":1000,"arriving":{"reach":8,"slope":250}}`
+  + `]},"duration":600,"jolt_limit":30,"band":40,"tolerance":25}`
+
+// Each is a part of that design, the furthest that it may go, and a step beyond that.
+const edges: List<(Text, Text, Text)> = [
+  (`"time":0,`, `"time":0,`, `"time":1,`),
+  (`"progress":0,`, `"progress":0,`, `"progress":1,`),
+  (`"time":0,`, `"time":0,"is_linked":false,`, `"time":0,"is_linked":true,`),
+  (`"time":0,`, `"time":0,`, `"time":0,"arriving":{"reach":1,"slope":1},`),
+  (`"time":1000`, `"time":1000`, `"time":999`),
+  (`"progress":1000`, `"progress":1000`, `"progress":999`),
+  (`"time":1000`, `"time":1000`, `"time":1000,"leaving":{"reach":1,"slope":1}`),
+  (`"slope":250}`, `"slope":0},"is_linked":false`, `"slope":0},"is_linked":true`),
+  (`"time":400`, `"time":10`, `"time":9`),
+  (`"time":400`, `"time":990`, `"time":991`),
+  (`"time":400`, `"time":401`, `"time":400.5`),
+  (`"progress":1200`, `"progress":2000`, `"progress":2001`),
+  (`"progress":1200`, `"progress":-1000`, `"progress":-1001`),
+  (`"reach":5`, `"reach":399`, `"reach":400`),
+  (`"reach":8`, `"reach":599`, `"reach":600`),
+  (`"reach":6`, `"reach":1`, `"reach":0`),
+  (`"slope":250`, `"slope":100000`, `"slope":100001`),
+  (`"slope":250`, `"slope":-100000`, `"slope":-100001`),
+  (`7,"slope":500`, `9,"slope":500`, `7,"slope":501`),
+  (`"duration":600`, `"duration":50`, `"duration":49`),
+  (`"duration":600`, `"duration":10000`, `"duration":10001`),
+  (`"jolt_limit":30`, `"jolt_limit":0`, `"jolt_limit":-1`),
+  (`"jolt_limit":30`, `"jolt_limit":10000`, `"jolt_limit":10001`),
+  (`"band":40`, `"band":1`, `"band":0`),
+  (`"band":40`, `"band":200`, `"band":201`),
+  (`"tolerance":25`, `"tolerance":1`, `"tolerance":0`),
+  (`"tolerance":25`, `"tolerance":50`, `"tolerance":51`),
+]
+
+// A design whose points are at these times, each with a progress to match.
+fn design_through(times: [Int]) -> Text {
+  points = times.map(time => "\{\"time\":{time},\"progress\":{time}}")
+  `{"curve":{"points":[` + points.join(",") + "]}}"
+}
+
+fn design_of_size(size: Int) -> Text {
+  design_through(List.filled_by(size, i => i * 1000 / (size - 1)))
+}
+
+fn sound_designs() -> List<Text> {
+  edges.map(((part, furthest, _)) => sound_design.replace(part, furthest))
+    + [design_of_size(2), design_of_size(24), design_through([0, 300, 600, 1000])]
+}
+
+fn broken_designs() -> List<Text> {
+  edges.map(((part, _, beyond)) => sound_design.replace(part, beyond))
+    + [design_through([]), design_through([0]), design_of_size(25), "\{}", "null"]
+    + [design_through([0, 600, 300, 1000]), design_through([0, 300, 300, 1000])]
+}
+
+test "a link that goes to the edge of a rule is opened" {
+  tab = open_page()
+  for text in sound_designs() {
+    shared = json.decode<Design>(text)
+    tab.store(:local, "design", none)
+    tab.visit(link_to(text))
+    expect drawn_curve(tab) == paths.of_curve(shared.curve) and not tab.is_visible(refusal)
+    expect tab.stored(:local, "design") == json.encode(shared)
+  }
+}
+
+test "a well-formed link that breaks a rule is refused, and the work is kept" {
+  tab = open_page()
+  tab.click("Ease")
+  saved = tab.stored(:local, "design")
+  for text in broken_designs() {
+    expect not tab.is_visible(refusal)
+    tab.visit(link_to(text))
+    expect tab.is_visible(refusal) and not tab.is_visible("Open it")
+    expect drawn_curve(tab) == ease_path and tab.stored(:local, "design") == saved
+    tab.click("Dismiss")
+  }
+}
+
+test "a link carries every figure of a curve of 24 points" {
+  sent = Design { curve: scattered(24, 1), duration: 70, jolt_limit: 3, band: 199, tolerance: 49 }
+  sender = open_page(browser: "sender")
+  sender.store(:local, "design", json.encode(sent))
+  sender.click("Copy link")
+  (_, some(fragment)) = (sender.copied() else "").cut('#') else panic("the link has a fragment")
+  expect json.decode<Design>(open_page(address: "/#{fragment}").stored(:local, "design") else "")
+    == sent
 }
