@@ -1,5 +1,5 @@
 import test_tabs { BrowserTab, css, open_blank_tab, open_tab }
-import ./driving { drawn_curve, panel_path, pixel, point_at, pull }
+import ./driving { drawn_curve, open_page, panel_path, pixel, point_at, pull }
 
 with test_tabs
 
@@ -43,6 +43,32 @@ test "Escape abandons a drag" {
   point_at(tab, 0.2, 0.2)
   tab.pointer_up()
   expect drawn_curve(tab) == panel_path
+}
+
+// Hiding a tab blurs its window.
+test "a drag is abandoned each time that the window loses focus" {
+  tab = open_page()
+  for _ in 0..2 {
+    pull(tab, "Point 2", 0.3, 0.6)
+    expect drawn_curve(tab) != panel_path
+    tab.hide()
+    tab.show()
+    expect drawn_curve(tab) == panel_path
+    point_at(tab, 0.2, 0.2)
+    tab.pointer_up()
+    expect drawn_curve(tab) == panel_path and tab.is_disabled("Undo")
+  }
+}
+
+test "a drag outlasts a field's loss of focus, and a drop outlasts the window's" {
+  tab = open_page()
+  tab.focus("Duration")
+  pull(tab, "Point 2", 0.3, 0.6)
+  held = drawn_curve(tab)
+  tab.pointer_up()
+  tab.hide()
+  tab.show()
+  expect drawn_curve(tab) == held and held != panel_path
 }
 
 test "a second finger is ignored, and a canceled touch changes nothing" {
