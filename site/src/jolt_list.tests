@@ -1,5 +1,8 @@
+import json
 import test_tabs { BrowserTab, css, open_tab }
-import ./driving { enter, path, place, pull }
+import ./design { Design }
+import ./driving { enter, open_page, path, place, pull }
+import ./samples { scattered }
 
 with test_tabs
 
@@ -46,4 +49,33 @@ test "a jolt shows while the drag that makes it is still going" {
   tab = open_tab("/")
   pull(tab, "Handle after point 1", 0.1, 0.5)
   expect listed(tab).size == 2 and listed(tab)[0].starts_with("Start jumps")
+}
+
+fn centers(tab: BrowserTab, selector: Str) -> List<(F64, F64)> {
+  tab.bounding_boxes(css(selector)).map(box => (box.x + box.width / 2.0, box.y + box.height / 2.0))
+}
+
+// What `find` returns is proved. This checks that the page feeds it the design, and shows it all.
+test "on a curve of 24 points, just the flagged joins are listed and marked, each in its place" {
+  design = Design { curve: scattered(24, u32(each(0..3))), duration: 700, jolt_limit: 150 }
+  found = joins.find(design.curve, 700, 150)
+  flagged = List.filled_by(24, i => i).filter(i => found[i].is_flagged)
+  expect 6 < flagged.size < 24
+
+  tab = open_page()
+  tab.store(:local, "design", json.encode(design))
+  expect listed(tab) == flagged.map(i => "{design.curve.name_of(i)} jumps by {found[i].jump} %/s")
+  expect tab.texts(css(".jolt p"))
+    == flagged.map(i => "From {found[i].before} to {found[i].after} %/s")
+  expect tab.texts(css(".jump-size")) == flagged.map(i => "{found[i].jump} %/s")
+
+  (rings, points) = (centers(tab, ".jolt-ring"), centers(tab, ".point"))
+  expect rings.size == flagged.size and tab.count(css(".jump")) == flagged.size
+  for order, i in flagged {
+    Join { time, before, after, .. } = found[i]
+    expect rings[order].0.is_near(points[i].0, 1.0) and rings[order].1.is_near(points[i].1, 1.0)
+    expect path(tab, ":nth-child({order + 1} of .jump)")
+      == "M{time},{-1000 * before} L{time},{-1000 * after}"
+    expect place(tab, ":nth-child({order + 1} of .mark:has(.jump-size))").0 == F64(time) / 10.0
+  }
 }
