@@ -94,6 +94,9 @@ pub fn Curve.through(points: [Point]) -> Curve? {
   Curve { points }
 }
 
+// It refuses nothing else, which adding a point relies on.
+pub proof fn every_curve_is_accepted(curve: Curve) { claim Curve.through(curve.points) is not none }
+
 // Whether there's a point at this index, other than the start and the finish.
 pub fn Curve.is_inner(self, index: Int) -> Bool { 0 < index < @points.size - 1 }
 
@@ -124,6 +127,13 @@ pub fn Curve.move_point(edit self, index: Int, time: Int, progress: Int) {
     @points[i].arriving.slope == was.arriving.slope
       and @points[i].leaving.slope == was.leaving.slope
       and (i == index or (@points[i].time == was.time and @points[i].progress == was.progress))
+  }
+
+  // A place that's allowed is taken as it is.
+  claim if @is_inner(index) {
+    (@points[index].progress == progress) == (min_progress <= progress <= max_progress)
+      and (@points[index].time == time)
+        == (@points[index - 1].time + min_gap <= time <= @points[index + 1].time - min_gap)
   }
 
   if not @is_inner(index) { return }
@@ -178,6 +188,13 @@ pub fn Curve.smooth(edit self, index: Int) {
   claim @points.size == old @points.size
   claim @points[index].arriving.slope == @points[index].leaving.slope
 
+  // Mending one jolt moves no point, and makes no other jolt.
+  claim every i, was in old @points {
+    @points[i].time == was.time
+      and @points[i].progress == was.progress
+      and (i == index or @points[i] == was)
+  }
+
   var point = @points[index]
   point.is_linked = @is_inner(index)
   point.turn_to(if point.is_linked { point.slope_between_tips() } else { 0 })
@@ -192,11 +209,18 @@ fn Point.slope_between_tips(self) -> Slope {
 // Lets a point's handles turn separately.
 pub fn Curve.unlink(edit self, index: Int) {
   require 0 <= index < @points.size
+  claim @points.size == old @points.size
+  claim every i, was in old @points {
+    @points[i] == Point { ..was, is_linked: was.is_linked and i != index }
+  }
 
   @points[index].is_linked = false
 }
 
 // The start and the finish are never removed.
 pub fn Curve.remove_point(edit self, index: Int) {
+  spec was = old @points
+  claim @points == if 0 < index < was.size - 1 { was[..index] + was[index + 1..] } else { was }
+
   if @is_inner(index) { _ = @points.remove(index) }
 }

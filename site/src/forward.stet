@@ -26,6 +26,13 @@ spec fn time_along(curve: Curve, segment: Int, step: Int, steps: Int) -> Int {
   bezier(first, second, third, last, step, steps)
 }
 
+// A Curve's claims share `runs_forward` with the code, so this says what they have to mean.
+pub proof fn handles_are_inside_segments(curve: Curve, segment: Int) {
+  require 0 <= segment < curve.points.size - 1
+  spec times = control_times(curve.points[segment], curve.points[segment + 1])
+  claim times.0 < times.1 < times.3 and times.0 < times.2 < times.3
+}
+
 // However finely a segment is divided, a later step is never at an earlier time.
 pub proof fn time_never_runs_backward(
   curve: Curve,

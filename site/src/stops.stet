@@ -123,7 +123,14 @@ fn is_close(motion: Motion, from: Stop, to: Stop, tolerance: Tolerance) -> Bool 
   motion.gap_from_line(from.spot(), to.spot()) <= from_thousandths(tolerance)
 }
 
-pub fn Stops.spots(self) -> List<Spot> { @list.map(stop => stop.spot()) }
+// These are what's exported and drawn, so the rule is said again here, in the spec's own figures.
+pub fn Stops.spots(self) -> List<Spot> {
+  claim result.size == @list.size
+  claim result[0].time == 0.0 and result[0].progress == 0.0
+  claim result[result.size - 1].time == 1.0 and result[result.size - 1].progress == 1.0
+
+  @list.map(stop => stop.spot())
+}
 
 // Returns the most that the lines stray from the motion at any time.
 pub fn Stops.widest_gap(self, motion: Motion) -> F64 {
