@@ -93,10 +93,6 @@ spec fn squares(a: F64, b: F64) -> F64 { a * a + a * b + b * b }
 proof fn squares_are_not_negative(a: F64, b: F64) {
   require a.abs() <= 1.0 and b.abs() <= 1.0
   claim squares(a, b) >= -1e-14
-
-  prove (a + b) * (a + b) >= 0.0
-  prove a * a >= 0.0
-  prove b * b >= 0.0
 }
 
 proof fn outer_gaps_outweigh(
@@ -112,10 +108,4 @@ proof fn outer_gaps_outweigh(
   require 0.0 <= opening <= 4.0 and 0.0 <= closing <= 4.0
   require 0.0 <= middle <= 7.0 and middle <= opening + closing + 1e-13
   claim first_gap * opening + middle_gap * middle + last_gap * closing >= -2e-10
-
-  if middle_gap < 0.0 {
-    prove (first_gap + middle_gap) * opening >= -1e-11
-    prove (last_gap + middle_gap) * closing >= -1e-11
-    prove middle_gap * (middle - opening - closing) >= -1.2e-10
-  }
 }

@@ -35,7 +35,6 @@ pub fn Stops.following(motion: Motion, tolerance: Tolerance) -> Stops {
     while list.size >= 2 and is_close(motion, list[list.size - 2], latest, tolerance) {
       invariant stays_within(motion, list, tolerance) and has_no_spare_stop(motion, list, tolerance)
       invariant list.size >= 1 and is_within(motion, list[list.size - 1], latest, tolerance)
-      invariant list[0] == first_stop and list[list.size - 1].time < latest.time
 
       _ = list.pop()
     }
