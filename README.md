@@ -18,15 +18,38 @@ Your design is kept in the browser, and **Copy link** puts all of it in a link.
 
 ## The rules
 
-**Time never runs backward, however a handle is dragged.** It's proved that every curve the page can hold has its points in order and its handles inside their segments (curve.stet), and that time never goes back anywhere along such a segment, even where its handles cross (forward.stet). That's about the exact curve. Drawing and playing it in floating point is only tested.
+The generated curves that the tests use have from 2 to 24 points, and reach every limit. The slow model that they're compared with shares no code with the page's geometry (samples.tests).
 
-**The stops start at exactly zero progress and end at exactly one.** That's proved, and so is that their times only increase (stops.stet). Writing them as code is only tested, by reading each format back.
+**Time never runs backward, however a handle is dragged.**
 
-**A join is flagged whenever the speeds on its two sides differ by more than your limit,** and at no other time. That's proved with no rounding, as is that the jump given for a flagged join is over the limit, and that a point which is kept smooth is never flagged (joins.stet). Showing the flags is only tested.
+- Proved: every curve that the page can hold has its points in order and its handles inside their segments, and time never goes back along a segment, even where its handles cross (curve.stet, forward.stet). The curve's SVG path has exactly those times (paths.stet). The segments that are played follow them in floating point, where rounding can't set the time back by more than two trillionths of the animation, within a segment or at a join (played.stet).
+- Only tested: the heights that are drawn and played, finding the place on the curve for a given time, the playback clock, and that the page shows that path.
 
-**The stops follow the curve within your tolerance.** This is tested, against a slow model, on generated curves and on extreme ones. What's proved is less: each line passed the page's own measurement of its gap, or else lasts just a millionth of the animation. The list is short, but may not be the shortest.
+**The stops start at exactly zero progress and end at exactly one.**
 
-The rest is only tested. That includes the overshoot, settling time and top speed, that a point or a handle follows the pointer, and undo, saving and links.
+- Proved: that holds for the numbers that are handed to each format, and the stops' times only increase (stops.stet).
+- Only tested: writing those numbers as code, by reading each format back.
+
+**A join is flagged whenever the speeds on its two sides differ by more than your limit,** and at no other time.
+
+- Proved, with no rounding, for the slopes that a point stores. So is that a join has its point's time, that its two speeds are the nearest whole numbers, that its jump is the exact difference rounded up, and that a point which is kept smooth is never flagged (joins.stet). Those slopes are the speeds that the played segments report at their ends, to a millionth of a steady speed (join_speeds.stet).
+- Only tested: that those are also the speeds that you'd clock from the motion's places, and that the page lists and marks the flagged joins.
+
+**The stops follow the curve within your tolerance.**
+
+- Checked on every call: the page measures each line's gap from the curve, and it's proved that no line is returned which fails that measurement (stops.stet). If even a line that lasts a millionth of the animation failed, the page would panic.
+- Only tested: that the measurement agrees with the slow model, and that the panic never comes. On the sharpest curves, such a line uses under half of the finest tolerance.
+
+**The list of stops is short,** but may not be the shortest.
+
+- Proved: by that same measurement, no one stop could be left out (stops.stet).
+- Only tested: how it compares with the fewest lines that a search of the slow model's samples finds. A generated curve may have a third more and three besides, and a fixed set of 30 curves may have 8% more in all.
+
+It's also proved that moving, smoothing or removing a point, or setting a handle, moves no other point and changes no other join's speeds (curve.stet).
+
+A design from a link or from the browser's storage is checked against the rules as it's read, and refused if it breaks one. Links are tested on both sides of the limits.
+
+The rest is only tested. The overshoot, the settling time, the top speed and the speed graph's readings are compared with the slow model. Page tests cover that a point or a handle follows the pointer, that Escape or the window's loss of focus abandons a drag, and undo, saving and links.
 
 ## What was decided
 
@@ -44,7 +67,8 @@ It's all in site/src.
 
 | | |
 |-|-|
-| Rules | curve, forward, joins, stops and design |
+| Rules | curve, joins, stops and design |
+| Proofs that aren't built | forward, played and join_speeds |
 | Geometry | cubic, spot, motion, grip, drag, split and presets |
 | Text and layout | formats, figures, paths and scale |
 | State | workshop, playback, sharing and commands |
