@@ -29,6 +29,7 @@ spec fn time_along(curve: Curve, segment: Int, step: Int, steps: Int) -> Int {
 // A Curve's claims share `runs_forward` with the code, so this says what they have to mean.
 pub proof fn handles_are_inside_segments(curve: Curve, segment: Int) {
   require 0 <= segment < curve.points.size - 1
+
   spec times = control_times(curve.points[segment], curve.points[segment + 1])
   claim times.0 < times.1 < times.3 and times.0 < times.2 < times.3
 }
