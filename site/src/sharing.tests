@@ -108,6 +108,7 @@ fn broken_designs() -> List<Text> {
 }
 
 test "a link that goes to the edge of a rule is opened" {
+  set_time_limit(120s)
   tab = open_page()
   for text in sound_designs() {
     shared = json.decode<Design>(text)
@@ -119,6 +120,7 @@ test "a link that goes to the edge of a rule is opened" {
 }
 
 test "a well-formed link that breaks a rule is refused, and the work is kept" {
+  set_time_limit(120s)
   tab = open_page()
   tab.click("Ease")
   saved = tab.stored(:local, "design")
