@@ -1,4 +1,4 @@
-import test_tabs { css, open_tab }
+import test_tabs { css, open_blank_tab, open_tab }
 import ./driving { drawn_curve, ease_path, enter, panel_path, point_at, pull }
 
 with test_tabs
@@ -9,6 +9,17 @@ test "the design outlasts a reload" {
   enter(tab, "Duration", "450")
   tab.reload()
   expect drawn_curve(tab) == ease_path and tab.value("Duration") == "450"
+}
+
+// No test can kill a browser, so this starts another with only the area that outlasts a crash.
+test "the design outlasts a crash of the browser" {
+  tab = open_tab("/")
+  tab.click("Ease")
+  restarted = open_blank_tab(browser: "restarted")
+  for key in tab.stored_keys(:unsent) { restarted.store(:unsent, key, tab.stored(:unsent, key)) }
+
+  restarted.visit("/")
+  expect drawn_curve(restarted) == ease_path
 }
 
 test "two tabs share one design, and neither can undo over the other's work" {
