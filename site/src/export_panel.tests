@@ -54,7 +54,7 @@ test "a slide of the tolerance is one step to undo" {
 
 test "the busiest curve can be edited and exported at the finest tolerance" {
   tab = open_page()
-  tab.store(:local, "design", json.encode(Design { curve: zigzag(), tolerance: 1 }))
+  tab.store(:unsent, "design", json.encode(Design { curve: zigzag(), tolerance: 1 }))
   tab.press_in("Point 2", "down")
   copied = copy_code(tab)
   expect copied.contains("linear( 0 0%, ") and copied.contains(", 1 100% );")

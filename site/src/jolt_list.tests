@@ -63,7 +63,7 @@ test "on a curve of 24 points, just the flagged joins are listed and marked, eac
   expect 6 < flagged.size < 24
 
   tab = open_page()
-  tab.store(:local, "design", json.encode(design))
+  tab.store(:unsent, "design", json.encode(design))
   expect listed(tab) == flagged.map(i => "{design.curve.name_of(i)} jumps by {found[i].jump} %/s")
   expect tab.texts(css(".jolt p"))
     == flagged.map(i => "From {found[i].before} to {found[i].after} %/s")

@@ -112,10 +112,10 @@ test "a link that goes to the edge of a rule is opened" {
   tab = open_page()
   for text in sound_designs() {
     shared = json.decode<Design>(text)
-    tab.store(:local, "design", none)
+    tab.store(:unsent, "design", none)
     tab.visit(link_to(text))
     expect drawn_curve(tab) == paths.of_curve(shared.curve) and not tab.is_visible(refusal)
-    expect tab.stored(:local, "design") == json.encode(shared)
+    expect tab.stored(:unsent, "design") == json.encode(shared)
   }
 }
 
@@ -123,12 +123,12 @@ test "a well-formed link that breaks a rule is refused, and the work is kept" {
   set_time_limit(120s)
   tab = open_page()
   tab.click("Ease")
-  saved = tab.stored(:local, "design")
+  saved = tab.stored(:unsent, "design")
   for text in broken_designs() {
     expect not tab.is_visible(refusal)
     tab.visit(link_to(text))
     expect tab.is_visible(refusal) and not tab.is_visible("Open it")
-    expect drawn_curve(tab) == ease_path and tab.stored(:local, "design") == saved
+    expect drawn_curve(tab) == ease_path and tab.stored(:unsent, "design") == saved
     tab.click("Dismiss")
   }
 }
@@ -136,9 +136,9 @@ test "a well-formed link that breaks a rule is refused, and the work is kept" {
 test "a link carries every figure of a curve of 24 points" {
   sent = Design { curve: scattered(24, 1), duration: 70, jolt_limit: 3, band: 199, tolerance: 49 }
   sender = open_page(browser: "sender")
-  sender.store(:local, "design", json.encode(sent))
+  sender.store(:unsent, "design", json.encode(sent))
   sender.click("Copy link")
   (_, some(fragment)) = (sender.copied() else "").cut('#') else panic("the link has a fragment")
-  expect json.decode<Design>(open_page(address: "/#{fragment}").stored(:local, "design") else "")
+  expect json.decode<Design>(open_page(address: "/#{fragment}").stored(:unsent, "design") else "")
     == sent
 }

@@ -16,7 +16,13 @@ import ./stops { Stops, Tolerance }
 // A run of small changes of the same kind is one step to undo.
 type Run = nudging(Grip) | sliding
 
-live saved = storage.slot("design", Design.first(), on.outside_change: forget_history())
+// Only this area outlasts a crash of the browser.
+live saved =
+  storage.slot("design", Design.first(), area: :unsent, on.outside_change: forget_history())
+
+// Earlier versions of the page saved here. This stands in until the first change.
+live saved_earlier = storage.slot("design", Design.first())
+
 var history = History<Design>.new()
 var latest_run: Run? = none
 
@@ -24,7 +30,7 @@ var latest_run: Run? = none
 var drag: Drag? = none
 var chosen_index = 1
 
-pub live design = @saved.value
+pub live design = @saved.found else @saved_earlier.value
 pub live can_undo = @history.can_undo()
 pub live can_redo = @history.can_redo()
 pub live is_dragging = @drag is not none

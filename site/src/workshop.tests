@@ -1,3 +1,4 @@
+import json
 import test_tabs { css, open_blank_tab, open_tab }
 import ./driving { drawn_curve, ease_path, enter, panel_path, point_at, pull }
 
@@ -15,11 +16,21 @@ test "the design outlasts a reload" {
 test "the design outlasts a crash of the browser" {
   tab = open_tab("/")
   tab.click("Ease")
-  restarted = open_blank_tab(browser: "restarted")
+  restarted = open_tab("/", browser: "restarted")
   for key in tab.stored_keys(:unsent) { restarted.store(:unsent, key, tab.stored(:unsent, key)) }
 
-  restarted.visit("/")
+  restarted.reload()
   expect drawn_curve(restarted) == ease_path
+}
+
+test "a design that an earlier version of the page saved is carried on" {
+  tab = open_blank_tab()
+  tab.store(:local, "design", json.encode(Design { curve: Preset.ease.curve(), duration: 300 }))
+  tab.visit("/")
+  expect drawn_curve(tab) == ease_path and tab.value("Duration") == "300"
+  tab.click("Panel")
+  tab.reload()
+  expect drawn_curve(tab) == panel_path and tab.value("Duration") == "300"
 }
 
 test "two tabs share one design, and neither can undo over the other's work" {
@@ -33,10 +44,10 @@ test "two tabs share one design, and neither can undo over the other's work" {
 test "another tab's change ends a drag" {
   tab = open_tab("/")
   tab.click("Ease")
-  ease = tab.stored(:local, "design")
+  ease = tab.stored(:unsent, "design")
   tab.click("Panel")
   pull(tab, "Point 3", 0.7, 0.5)
-  tab.store(:local, "design", ease)
+  tab.store(:unsent, "design", ease)
   point_at(tab, 0.7, 0.4)
   tab.pointer_up()
   expect drawn_curve(tab) == ease_path
@@ -45,8 +56,8 @@ test "another tab's change ends a drag" {
 test "a saved curve that would run backward isn't loaded" {
   tab = open_tab("/")
   enter(tab, "Time", "41")
-  text = tab.stored(:local, "design") else panic("it was saved")
-  tab.store(:local, "design", text.replace(`"reach":140`, `"reach":900`))
+  text = tab.stored(:unsent, "design") else panic("it was saved")
+  tab.store(:unsent, "design", text.replace(`"reach":140`, `"reach":900`))
   tab.reload()
   expect drawn_curve(tab) == panel_path
 }
