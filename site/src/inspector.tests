@@ -1,5 +1,5 @@
 import test_tabs { BrowserTab, css, open_tab }
-import ./driving { drawn_curve, enter, panel_path, pull }
+import ./driving { drawn_curve, enter, open_page, panel_path, pull }
 
 with test_tabs
 
@@ -67,4 +67,22 @@ test "a double click adds a point at that time, unless it's on a knob" {
   expect drawn_curve(tab) == panel_path
   tab.double_click(css("#curve-plot"))
   expect tab.count(css(".point")) == 5 and figures(tab)[..2] == ["Point 3", "50"]
+}
+
+// Presses Tab until the focus is on this control.
+fn tab_to(tab: BrowserTab, target: Str) {
+  for _ in 0..25 {
+    if tab.is_focused(target) { return }
+    tab.press("tab")
+  }
+
+  panic("Tab doesn't reach {target}")
+}
+
+test "the keyboard alone can turn a smooth point into a corner" {
+  tab = open_page()
+  tab.press_in("Point 2", "enter")
+  tab_to(tab, "Keep smooth")
+  tab.press("space")
+  expect figures(tab)[0] == "Point 2" and not tab.is_checked("Keep smooth")
 }
