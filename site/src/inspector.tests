@@ -86,3 +86,20 @@ test "the keyboard alone can turn a smooth point into a corner" {
   tab.press("space")
   expect figures(tab)[0] == "Point 2" and not tab.is_checked("Keep smooth")
 }
+
+test "from any knob, the keyboard reaches every field that a click on it offers" {
+  set_time_limit(120s)
+  tab = open_page()
+  fields = ["Time", "Progress", "Speed before", "Speed after", "Keep smooth"]
+  for place in 1..=tab.count(css(".knob")) {
+    knob = css(":nth-child({place} of .knob)")
+    tab.click(knob)
+    (shown, offered) = (figures(tab), fields.filter(field => tab.is_enabled(field)))
+    tab.press_in(knob, "enter")
+    for field in offered { tab_to(tab, field) }
+
+    expect figures(tab) == shown and not offered.is_empty()
+  }
+
+  expect tab.is_disabled("Undo")
+}
