@@ -47,7 +47,10 @@ pub view Help() {
           "Drag a round point to say where the motion is at that time, and a diamond handle to say "
           "how fast it's going there. Escape abandons a drag."
         </p>
-        <p>"Tab also reaches each of them. The arrow keys then move it, and further with Shift."</p>
+        <p>
+          "Tab also reaches each of them. The arrow keys then move it, and further with Shift. "
+          "Enter goes to its figures."
+        </p>
         <shortcuts.Sheet commands={commands}/>
         <button on.click={@shows_help = false}>"Close"</button>
       </div>

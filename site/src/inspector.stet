@@ -18,6 +18,9 @@ pub view Inspector() {
   </div>
 }
 
+// Tab selects each point that it passes, so the keyboard needs this way round them.
+pub fn focus_fields() { Window.focus_match(".inspector input:enabled", 0) }
+
 pub view PointButtons() {
   <div class="buttons">
     <IconButton

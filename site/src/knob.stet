@@ -2,6 +2,7 @@
 import page
 import ./drag { Pointer }
 import ./grip { Grip }
+import ./inspector
 import ./scale { Scale, percent_from_left }
 import ./spot { Spot }
 import ./workshop
@@ -71,6 +72,10 @@ fn press_key(grip: Grip, event: KeyEvent) {
     "ArrowRight" => workshop.nudge(grip, step, 0.0)
     "ArrowUp" => workshop.nudge(grip, 0.0, step)
     "ArrowDown" => workshop.nudge(grip, 0.0, -step)
+    "Enter" => {
+      workshop.select(grip.index)
+      inspector.focus_fields()
+    }
     else => return
   }
 
