@@ -1,5 +1,5 @@
 import test_tabs { css, open_tab }
-import ./driving { drawn_curve, ease_path, panel_path, point_at, pull }
+import ./driving { drawn_curve, ease_path, open_page, panel_path, point_at, pull }
 
 with test_tabs
 
@@ -56,6 +56,20 @@ test "a field keeps its own keys" {
   expect tab.count(css(".point")) == 4
   tab.press_in("Point 1", "a")
   expect tab.count(css(".point")) == 5
+}
+
+test "the keyboard can add a point at a chosen time, as a double click can" {
+  tab = open_page()
+  for time in [0.1, 0.55, 0.9] {
+    point_at(tab, time, 0.3)
+    tab.double_click(css("#curve-plot"))
+    expect tab.count(css(".point")) == 5
+    tab.click("Undo")
+    tab.type("Playhead", "{time}")
+    tab.press_in("Playhead", "i")
+    expect tab.count(css(".point")) == 5 and tab.value("Time") == (time * 100.0).to_fixed(0)
+    tab.click("Undo")
+  }
 }
 
 test "the help opens and closes" {

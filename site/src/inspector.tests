@@ -1,4 +1,4 @@
-import test_tabs { BrowserTab, css, open_tab }
+import test_tabs { BrowserTab, css, open_tab, wait }
 import ./driving { drawn_curve, enter, open_page, panel_path, pull }
 
 with test_tabs
@@ -102,4 +102,11 @@ test "from any knob, the keyboard reaches every field that a click on it offers"
   }
 
   expect tab.is_disabled("Undo")
+}
+
+test "the keyboard brings up the tip that explains Keep smooth" {
+  tab = open_page()
+  tab.press_in("Speed after", "tab")
+  wait(1s)
+  expect tab.is_visible("Both handles turn together")
 }
