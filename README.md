@@ -9,7 +9,7 @@ Shape an animation's timing from joined curve segments, watch its speed, and exp
 
 ## Using it
 
-1. Pick a curve to start from. Drag its round points and diamond handles, move them with the arrow keys, or type exact figures under the graph, which Enter goes to. A double click adds a point, and `?` lists the keys.
+1. Pick a curve to start from. Drag its round points and diamond handles, move them with the arrow keys, or type exact figures under the graph, which Enter goes to. A double click adds a point, `I` adds one at the playhead, and `?` lists the keys.
 2. Watch the samples slide, open, fade and grow beside the graph of their speed. You can scrub them, slow them down, or have them play the exported stops.
 3. Read off the overshoot, the settling time and the top speed. Each jolt is marked in red, and has a button that smooths it.
 4. Choose a tolerance, and copy or download the stops as CSS `linear()`, as keyframes or as JSON.

@@ -2,14 +2,16 @@
 import widgets/dialog
 import widgets/shortcuts { Command }
 import ./playback
+import ./spot { to_thousandths }
 import ./workshop
 
-type Action = undo | redo | add_point | remove_point | play | help
+type Action = undo | redo | add_point | add_at_playhead | remove_point | play | help
 
 const commands: List<Command<Action>> = [
   Command { id: Action.undo, label: "Undo", keys: "mod+z" },
   Command { id: Action.redo, label: "Redo", keys: "mod+shift+z" },
   Command { id: Action.add_point, label: "Add a point", keys: "a" },
+  Command { id: Action.add_at_playhead, label: "Add a point at the playhead", keys: "i" },
   Command { id: Action.remove_point, label: "Remove the selected point", keys: "backspace" },
   Command { id: Action.play, label: "Play or pause", keys: "p" },
   Command { id: Action.help, label: "Show this help", keys: "?" },
@@ -30,6 +32,7 @@ pub fn press_key(event: KeyEvent) {
     :undo => workshop.undo_change()
     :redo => workshop.redo_change()
     :add_point => workshop.add_point_in_widest_segment()
+    :add_at_playhead => workshop.add_point(to_thousandths(playback.time))
     :remove_point => workshop.remove_point()
     :play => playback.toggle()
     :help => show_help()

@@ -54,11 +54,12 @@ view Fields() {
   />
   <SpeedField label="Speed before" side={:arriving}/>
   <SpeedField label="Speed after" side={:leaving}/>
-  <label class="linking" data-tip="Both handles turn together">
+  <label class="linking">
     "Keep smooth"
     <input
       type="checkbox"
       role="switch"
+      data-tip="Both handles turn together"
       checked={@point.is_linked}
       disabled={@is_pinned}
       on.change={if checked { workshop.smooth(@index) } else { unlink() }}
