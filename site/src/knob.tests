@@ -99,3 +99,31 @@ test "the arrow keys move a knob, and further with Shift" {
   // A slope is rounded to thousandths at each press, so the tip ends a hair below 4.5%.
   expect drawn_curve(tab) == "M0,0 C375,-44.63 580,-1000 1000,-1000"
 }
+
+test "a drag works straight after typing a duration" {
+  tab = open_page()
+  tab.type("Duration", "500")
+  pull(tab, "Point 2", 0.3, 0.6)
+  tab.pointer_up()
+  expect is_within_a_pixel(tab, "Point 2", 0.3, 0.6)
+}
+
+// Drags the panel's third point to 60% of the way, at 60% of the time.
+fn drag_third_point(tab: BrowserTab, by_touch: Bool) {
+  if by_touch {
+    (from, to) = (pixel(tab, 0.68, 0.94), pixel(tab, 0.6, 0.6))
+    tab.finger_down(css("#curve-plot"), from.0, from.1)
+    tab.finger_move(css("#curve-plot"), to.0, to.1)
+    tab.finger_up()
+  } else {
+    pull(tab, "Point 3", 0.6, 0.6)
+    tab.pointer_up()
+  }
+}
+
+test "a typed progress is kept when a finger drags another point" {
+  tab = open_page()
+  tab.type("Progress", "110")
+  drag_third_point(tab, true)
+  expect is_within_a_pixel(tab, "Point 2", 0.4, 1.1)
+}
