@@ -1,5 +1,5 @@
 import test_tabs { BrowserTab, css, open_blank_tab, open_tab }
-import ./driving { drawn_curve, open_page, panel_path, pixel, point_at, pull }
+import ./driving { drawn_curve, enter, open_page, panel_path, pixel, point_at, pull }
 
 with test_tabs
 
@@ -126,4 +126,25 @@ test "a typed progress is kept when a finger drags another point" {
   tab.type("Progress", "110")
   drag_third_point(tab, true)
   expect is_within_a_pixel(tab, "Point 2", 0.4, 1.1)
+}
+
+test "a drag finishes an entry in any field, just as Enter would have" {
+  set_time_limit(120s)
+  (tab, by_touch) = (open_page(), each(false, true))
+  point_fields = ["Time", "Progress", "Speed before", "Speed after"]
+  for field in point_fields[..] + ["Duration", "Settled within", "Jolt limit"] {
+    tab.click("Point 2")
+    enter(tab, field, "50")
+    entered = tab.stored(:unsent, "design")
+    drag_third_point(tab, by_touch)
+    dragged = tab.stored(:unsent, "design")
+    for control in ["Undo", "Undo", "Point 2"] { tab.click(control) }
+
+    tab.type(field, "50")
+    drag_third_point(tab, by_touch)
+    expect tab.stored(:unsent, "design") == dragged and dragged != entered
+    tab.click("Undo")
+    expect tab.stored(:unsent, "design") == entered
+    tab.click("Undo")
+  }
 }
