@@ -24,6 +24,13 @@ pub fn Drag.new(curve: Curve, grip: Grip, pressed_at: Pointer) -> Drag {
   Drag { original: curve, grip, pressed_at, curve }
 }
 
+// The press that begins a drag also finishes any entry in a field, which may change the curve. So a
+// drag that hasn't moved yet carries on from the new curve, unless a point has come or gone.
+pub fn Drag.carried_to(self, curve: Curve) -> Drag? {
+  if @has_moved or curve.points.size != @original.points.size { return none }
+  Drag(curve, @grip, @pressed_at)
+}
+
 pub fn Drag.move_to(edit self, pointer: Pointer) {
   (right, up) = (pointer.x - @pressed_at.x, @pressed_at.y - pointer.y)
   if not @has_moved and right.hypot(up) < click_pixels { return }

@@ -50,6 +50,9 @@ fn take_hold(grip: Grip, event: PointerEvent) {
   if event.button != 0 or (workshop.is_dragging and event.id != @pointer_id) { return }
   @pointer_id = event.id
   workshop.begin_drag(grip, on_plot(event) else return)
+
+  // A finger doesn't move the focus by itself, so an entry in a field would never be finished.
+  if event.touch or event.pen { Window.focus_match(".knob[aria-label='{label(grip)}']", 0) }
 }
 
 fn is_holding(event: PointerEvent) -> Bool { workshop.is_dragging and event.id == @pointer_id }

@@ -21,6 +21,13 @@ test "a point or a handle follows the pointer, and stays where it's dropped" {
   expect drawn_curve(tab) == held
 }
 
+test "a knob that was only clicked doesn't go on following the pointer" {
+  tab = open_page()
+  tab.click("Point 2")
+  point_at(tab, 0.415, 1.18)
+  expect drawn_curve(tab) == panel_path
+}
+
 test "a handle that's dragged past the next point stops short of it" {
   tab = open_tab("/")
   pull(tab, "Handle after point 1", 0.9, 0.0)

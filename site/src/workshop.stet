@@ -44,9 +44,9 @@ pub live stops = Stops.following(@motion, @design.tolerance)
 pub live all_joins = joins.find(@curve, @duration, @design.jolt_limit)
 pub live jolts = @all_joins.filter(join => join.is_flagged)
 
-// Every change comes through here. It ends any drag, whose grip may no longer exist.
+// Every change comes through here.
 fn change(next: Design, run: Run? = none) {
-  @drag = none
+  @drag = @drag?.carried_to(next.curve)
   if next == @design { return }
   if run is none or run != @latest_run { @history.record(@design) }
   @latest_run = run
@@ -137,6 +137,9 @@ pub fn drag_to(pointer: Pointer) {
   }
 }
 
-pub fn end_drag() { set_curve(@curve) }
+pub fn end_drag() {
+  set_curve(@curve)
+  @drag = none
+}
 
 pub fn cancel_drag() { @drag = none }
