@@ -45,6 +45,11 @@ test "a handle that's pulled behind its point stays ahead of it" {
   expect point.leaving == Handle { reach: 5, slope: -100_000 }
 }
 
+test "a handle that's pulled straight up from its point is as high as the pointer" {
+  grip = Grip { index: 0, side: :leaving }
+  expect grip.spot(dragged(grip, [(-140.0, 149.0)])).progress.is_near(0.149, 0.001)
+}
+
 test "wherever a knob is dragged, every handle is shown between its own two points" (
   sample: Sample,
   side: Side?,

@@ -155,3 +155,14 @@ test "a drag finishes an entry in any field, just as Enter would have" {
     tab.click("Undo")
   }
 }
+
+test "a sideways arrow key doesn't flatten a handle that can go no further" {
+  tab = open_page()
+  tab.click("Bounce")
+  for _ in 0..6 { tab.press_in("Handle before point 2", "shift+left") }
+
+  speed = tab.value("Speed before")
+  for _ in 0..6 { tab.press("shift+left") }
+
+  expect tab.value("Speed before") == speed
+}
