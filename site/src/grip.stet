@@ -1,5 +1,5 @@
 // The things that can be taken hold of, and what pulling one does to a curve.
-import ./curve { Curve, Side, max_slope }
+import ./curve { Curve, Side, max_slope, whole }
 import ./spot { Spot, from_thousandths, to_thousandths }
 
 // A grip is the point at `index`, or its handle on one side.
@@ -35,22 +35,22 @@ fn aim_handle(edit curve: Curve, index: Int, side: Side, tip: Spot) {
   direction = if side == :arriving { -1.0 } else { 1.0 }
   rise = direction * (tip.progress - base.progress)
 
-  // A handle that's pulled behind its point stands as steeply as it may, and keeps its height.
-  least_run = max(rise.abs() / from_thousandths(max_slope), from_thousandths(1))
-  run = max(direction * (tip.time - base.time), least_run)
-  slope = rise / run
-  curve.set_handle(index, side, to_thousandths(run), to_thousandths(slope))
+  // A handle that's pulled behind its point stands as steeply as it may.
+  least_reach = (to_thousandths(rise.abs()) * whole).ceil_div(max_slope)
+  wanted_reach = max(to_thousandths(direction * (tip.time - base.time)), least_reach)
+
+  // The slope follows from the reach that the curve allows, so that the tip keeps its height.
+  curve.set_handle(index, side, wanted_reach, point.handle(side).slope)
+  reach = curve.points[index].handle(side).reach
+  slope = to_thousandths(rise / from_thousandths(reach)).clamp(-max_slope, max_slope)
+  curve.set_handle(index, side, reach, slope)
 
   // The other handle keeps its length as it turns. If it kept its reach, it would shoot off the
   // graph.
   if point.is_linked {
     other = point.handle(side.opposite())
     length = from_thousandths(other.reach) * from_thousandths(other.slope).hypot(1.0)
-    curve.set_handle(
-      index,
-      side.opposite(),
-      to_thousandths(length / slope.hypot(1.0)),
-      to_thousandths(slope),
-    )
+    other_reach = to_thousandths(length / from_thousandths(slope).hypot(1.0))
+    curve.set_handle(index, side.opposite(), other_reach, slope)
   }
 }
