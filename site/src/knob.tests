@@ -166,3 +166,29 @@ test "a sideways arrow key doesn't flatten a handle that can go no further" {
 
   expect tab.value("Speed before") == speed
 }
+
+fn open_on_touch_screen(width: Int) -> BrowserTab {
+  tab = open_blank_tab()
+  tab.add_touch_screen()
+  tab.set_reduced_motion(true)
+  tab.resize(width, 800)
+  tab.visit("/")
+  tab
+}
+
+// Returns the middle of each match, in pixels from the top left corner of the graph.
+fn middles(tab: BrowserTab, target: Str) -> List<(F64, F64)> {
+  plot = tab.bounding_box(css("#curve-plot"))
+  tab.bounding_boxes(target)
+    .map(box => (box.x + box.width / 2.0 - plot.x, box.y + box.height / 2.0 - plot.y))
+}
+
+test "on a phone, a finger on one of Spring's last handles drags that one" {
+  tab = open_on_touch_screen(390)
+  tab.click("Spring")
+  (x, y) = middles(tab, "Handle after point 5")[0]
+  tab.finger_down(css("#curve-plot"), x, y)
+  tab.finger_move(css("#curve-plot"), x, y + 40.0)
+  tab.finger_up()
+  expect middles(tab, "Handle after point 5")[0].1.is_near(y + 40.0, 1.0)
+}
