@@ -1,5 +1,6 @@
 import test_tabs { BrowserTab, css, open_blank_tab, open_tab }
 import ./driving { drawn_curve, enter, open_page, panel_path, pixel, point_at, pull }
+import ./presets { Preset }
 
 with test_tabs
 
@@ -191,4 +192,17 @@ test "on a phone, a finger on one of Spring's last handles drags that one" {
   tab.finger_move(css("#curve-plot"), x, y + 40.0)
   tab.finger_up()
   expect middles(tab, "Handle after point 5")[0].1.is_near(y + 40.0, 1.0)
+}
+
+test "on the narrowest phone, a touch on any mark of any preset takes that knob" {
+  set_time_limit(120s)
+  tab = open_on_touch_screen(340)
+  for preset in Preset.all {
+    tab.click(preset.label)
+    for i, (x, y) in middles(tab, css(".knob")) {
+      tab.finger_down(css("#curve-plot"), x, y)
+      expect tab.is_focused(css(":nth-child({i + 1} of .knob)"))
+      tab.cancel_touch()
+    }
+  }
 }
