@@ -163,6 +163,16 @@ pub fn Curve.set_handle(edit self, index: Int, side: Side, reach: Int, slope: In
       and (i == index or @points[i] == was)
   }
 
+  // Figures that are allowed are taken as they are, and a corner's other handle is left alone.
+  claim if @has_handle(index, side) {
+    (was, now) = (old @points[index], @points[index])
+    span = (@points[if side == :arriving { index - 1 } else { index + 1 }].time - now.time).abs()
+    (now.handle(side).reach == reach) == (0 < reach < span)
+      and (now.handle(side).slope == slope) == (-max_slope <= slope <= max_slope)
+      and now.is_linked == was.is_linked
+      and (was.is_linked or now.handle(side.opposite()) == was.handle(side.opposite()))
+  }
+
   if not @has_handle(index, side) { return }
   var point = @points[index]
   neighbor = @points[if side == :arriving { index - 1 } else { index + 1 }]
