@@ -58,12 +58,12 @@ test "the measures match a slow model" (sample: Sample) {
 }
 
 // The claims about stops rest on this measurement, so it's tried on lines that they'd never choose.
-test "the gap from any line matches a slow model" (sample: Sample, seed: u32) {
-  (motion, spots) = (Motion(sample.curve()), traced(sample.curve(), 1000))
+fn expect_true_gaps(shape: Curve, seed: u32) {
+  (motion, spots) = (Motion(shape), traced(shape, 4000))
   var rng = random.new(seed)
   for _ in 0..10 {
     first = rng.below(spots.size - 2)
-    last = min(first + 2 + rng.below(3000), spots.size - 1)
+    last = min(first + 2 + rng.below(12_000), spots.size - 1)
     from = Spot { time: spots[first].0, progress: spots[first].1 + rng.normal() / 100.0 }
     to = Spot { time: spots[last].0, progress: spots[last].1 + rng.normal() / 100.0 }
     gaps = spots[first..=last].map(((time, progress)) => {
@@ -76,6 +76,14 @@ test "the gap from any line matches a slow model" (sample: Sample, seed: u32) {
     // The model's steps can fall a little to each side of a peak.
     expect widest - 1e-7 <= motion.gap_from_line(from, to) <= widest + 2e-4
   }
+}
+
+test "the gap from any line matches a slow model" (sample: Sample, seed: u32) {
+  expect_true_gaps(sample.curve(), seed)
+}
+
+test "the gap from a line is right where long, steep handles cross" {
+  expect_true_gaps(one_segment(999, each(42_467, 100_000), 999, 100_000), u32(each(0..20)))
 }
 
 // Returns the slow model's top speed, in either direction. A peak can be far narrower than a step,
