@@ -7,6 +7,16 @@ Shape an animation's timing from joined curve segments, watch its speed, and exp
     stet prove          # proves the claims
     stet release        # writes the site to site/dist
 
+## Questions for the owner
+
+The spec leaves these open. The figures are for the default duration of 800 ms.
+
+1. **Should jolts and settling also be measured on the exported stops?** They're measured on the curve alone. The smoothed Panel has "No jolts" at a limit of 25 %/s, yet its stops change speed by up to 241 %/s at the default tolerance, and 73 %/s at the finest. Panel settles in 619 ms, and its stops in 640 ms. Holding the stops to the limit would take many more of them.
+2. **Should a very quick change of speed count as a jolt?** Only the speeds exactly at a join are compared. With the shortest level handle, a motion can go from 122 %/s to rest in a millisecond and not be flagged. The speeds could be compared over a frame instead.
+3. **Should every corner get a stop?** A line may cut a corner by up to the tolerance, so Bounce misses a touchdown at 34 of the 50 tolerances, though not at the default. A corner can also get two stops where one would do. Pinning a stop to each could lengthen other lists.
+4. **Should a point be refused if adding it would reshape the curve?** It's added without a warning, and Undo takes it back. A preset moves by about 0.2%. But long, crossed handles get cut short, which moves `cubic-bezier(0.87, 0, 0.13, 1)` by up to 10%, and a curve that passes 200% is pulled down to that.
+5. **Should a replaced design outlast a reload?** There's one design, and Undo's history isn't saved. So work that a preset or a link has replaced is gone after a reload, and a preset doesn't ask first.
+
 ## Using it
 
 1. Pick a curve to start from. Drag its round points and diamond handles, move them with the arrow keys, or type exact figures under the graph, which Enter goes to. A double click adds a point, `I` adds one at the playhead, and `?` lists the keys.
@@ -30,7 +40,7 @@ The generated curves that the tests use have from 2 to 24 points, and reach ever
 - Proved: that holds for the numbers that are handed to each format, and the stops' times only increase (stops.stet).
 - Only tested: writing those numbers as code, by reading each format back.
 
-**A join is flagged whenever the speeds on its two sides differ by more than your limit,** and at no other time.
+**A join is flagged whenever the speeds on its two sides differ by more than your limit,** and at no other time. These are the curve's joins, and not the exported stops.
 
 - Proved, with no rounding, for the slopes that a point stores. So is that a join has its point's time, that its two speeds are the nearest whole numbers, that its jump is the exact difference rounded up, and that a point which is kept smooth is never flagged (joins.stet). Those slopes are the speeds that the played segments report at their ends, to a millionth of a steady speed (join_speeds.stet).
 - Only tested: that those are also the speeds that you'd clock from the motion's places, and that the page lists and marks the flagged joins.
@@ -45,17 +55,16 @@ The generated curves that the tests use have from 2 to 24 points, and reach ever
 - Proved: by that same measurement, no one stop could be left out (stops.stet).
 - Only tested: how it compares with the fewest lines that a search of the slow model's samples finds. A generated curve may have a third more and three besides, and a fixed set of 30 curves may have 8% more in all.
 
-It's also proved that moving, smoothing or removing a point, or setting a handle, moves no other point and changes no other join's speeds (curve.stet).
+It's also proved that moving, smoothing or removing a point, or setting a handle, moves no other point and changes no other join's speeds, and that setting one handle of a corner leaves the other alone (curve.stet). Turning a drag into a handle's figures is only tested.
 
-A design from a link or from the browser's storage is checked against the rules as it's read, and refused if it breaks one. Links are tested on both sides of the limits.
+A design from a link or from the browser's storage is checked against the rules as it's read, and refused if it breaks one. A refused link says so, and a refused saved design is set aside without a notice. Links are tested on both sides of the limits.
 
-The rest is only tested. The overshoot, the settling time, the top speed and the speed graph's readings are compared with the slow model. Page tests cover that a point or a handle follows the pointer, that Escape or the window's loss of focus abandons a drag, and undo, saving and links.
+The rest is only tested. The overshoot, the settling time, the top speed and the speed graph's readings are compared with the slow model. Page tests cover that a point or a handle follows the pointer, that Escape or the window's loss of focus abandons a drag, that a drag finishes an entry in a field, that a touch on a phone takes the knob that it's on, that the keyboard reaches every point's figures, and undo, saving and links. The design is saved in an area that outlasts a crash of the browser, though a real crash was only tried by hand.
 
 ## What was decided
 
 - The start and the finish are joins too, with rest on their other side. So an abrupt start or stop is a jolt.
 - Speed is in percent of the way per second, so a shorter duration makes a jolt harder. The limit is a whole number, and a jump is rounded up when it's shown.
-- Jolts are those of the curve. Straight lines change speed a little at every stop, and less with a finer tolerance.
 - The tolerance, from 0.1% to 5%, is a difference in progress at the same moment.
 - A motion has settled once it stays within a band around 100%, which starts at ±2%.
 - A curve has at most 24 points, at least 1% apart in time and between -100% and 200% in progress. A handle can be 100 times as steep as a steady motion, but not vertical. A figure that's out of range becomes the nearest that's allowed.

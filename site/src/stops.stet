@@ -92,7 +92,8 @@ fn next_stop(motion: Motion, from: Stop, tolerance: Tolerance) -> Stop {
   prefer_join(motion, from, best, tolerance)
 }
 
-// A line that would end just past a join ends on it instead, so that a bounce really touches down.
+// A line that would end just past a join ends on it instead, so that a bounce touches down. One
+// that ends well past a join may still cut its corner.
 fn prefer_join(motion: Motion, from: Stop, farthest: Stop, tolerance: Tolerance) -> Stop {
   (index, _) = motion.locate(farthest.spot().time)
   time = to_thousandths(motion.segments[index].time.at(0.0)) * (full_time / 1000)
