@@ -2,7 +2,7 @@ import ./curve { Time }
 import ./joins
 import ./motion { Motion }
 import ./presets { Preset }
-import ./samples { Sample, traced }
+import ./samples { Sample, one_segment, traced }
 
 test "a new point leaves a preset's shape as it was, to a fifth of a percent" {
   shape = each(Preset.all).curve()
@@ -36,4 +36,19 @@ test "a full curve takes no more points" {
   for _ in 0..22 { shape = at_time(shape, middle_of_widest_segment(shape)).0 }
 
   expect at_time(shape, middle_of_widest_segment(shape)) fails Refusal.full
+}
+
+// cubic-bezier(0.87, 0, 0.13, 1), whose long handles cross.
+fn sharp() -> Curve { one_segment(870, 0, 870, 0) }
+
+// cubic-bezier(0.3, 4, 0.7, 4), which rises far above where a point can be.
+fn tall() -> Curve { one_segment(300, 13_333, 300, -10_000) }
+
+test "a point at 64% leaves a sharp curve's shape as it was" {
+  motion = Motion(at_time(sharp(), 640).0)
+  expect traced(sharp(), 500).all(spot => motion.progress_at(spot.0).is_near(spot.1, 0.005))
+}
+
+test "a point is refused where the curve is higher than a point can be" {
+  expect at_time(tall(), 500) fails _
 }
