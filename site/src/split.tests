@@ -52,3 +52,23 @@ test "a point at 64% leaves a sharp curve's shape as it was" {
 test "a point is refused where the curve is higher than a point can be" {
   expect at_time(tall(), 500) fails _
 }
+
+// Each curve's own steps are closest where it's steepest, so both are traced.
+fn widest_move(before: Curve, after: Curve) -> F64 {
+  var widest = 0.0
+  for (shape, motion) in [(before, Motion(after)), (after, Motion(before))] {
+    for (time, progress) in traced(shape, 300) {
+      widest = max(widest, (motion.progress_at(time) - progress).abs())
+    }
+  }
+
+  widest
+}
+
+test "a new point never moves any curve by more than 0.5%" (sample: Sample, time: Time) {
+  shape = sample.curve()
+  for chosen in [time, 1000 - time, middle_of_widest_segment(shape)] {
+    (divided, _) = at_time(shape, chosen) catch _ { continue }
+    expect widest_move(shape, divided) <= 0.005
+  }
+}
