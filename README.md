@@ -14,8 +14,7 @@ The spec leaves these open. The figures are for the default duration of 800 ms.
 1. **Should jolts and settling also be measured on the exported stops?** They're measured on the curve alone. The smoothed Panel has "No jolts" at a limit of 25 %/s, yet its stops change speed by up to 241 %/s at the default tolerance, and 73 %/s at the finest. Panel settles in 619 ms, and its stops in 640 ms. Holding the stops to the limit would take many more of them.
 2. **Should a very quick change of speed count as a jolt?** Only the speeds exactly at a join are compared. With the shortest level handle, a motion can go from 122 %/s to rest in a millisecond and not be flagged. The speeds could be compared over a frame instead.
 3. **Should every corner get a stop?** A line may cut a corner by up to the tolerance, so Bounce misses a touchdown at 34 of the 50 tolerances, though not at the default. A corner can also get two stops where one would do. Pinning a stop to each could lengthen other lists.
-4. **Should a point be refused if adding it would reshape the curve?** It's added without a warning, and Undo takes it back. A preset moves by about 0.2%. But long, crossed handles get cut short, which moves `cubic-bezier(0.87, 0, 0.13, 1)` by up to 10%, and a curve that passes 200% is pulled down to that.
-5. **Should a replaced design outlast a reload?** There's one design, and Undo's history isn't saved. So work that a preset or a link has replaced is gone after a reload, and a preset doesn't ask first.
+4. **Should a replaced design outlast a reload?** There's one design, and Undo's history isn't saved. So work that a preset or a link has replaced is gone after a reload, and a preset doesn't ask first.
 
 ## Using it
 
@@ -54,6 +53,11 @@ The generated curves that the tests use have from 2 to 24 points, and reach ever
 
 - Proved: by that same measurement, no one stop could be left out (stops.stet).
 - Only tested: how it compares with the fewest lines that a search of the slow model's samples finds. A generated curve may have a third more and three besides, and a fixed set of 30 curves may have 8% more in all.
+
+**Adding a point never moves the curve by more than 0.5%** at any moment. Where one point can't keep the shape, a second comes with it, and a message says so. Yours is at the time that you chose and is selected, one Undo removes both, and neither makes or changes a jolt. If that isn't enough, or would pass 24 points, nothing changes, and the page says "A point there would change the curve's shape."
+
+- Checked on every call: the page measures the new curve against the old one (split.stet).
+- Only tested: that the measurement agrees with the slow model, the rest of the rule, and that every preset and `cubic-bezier(0.87, 0, 0.13, 1)` accept a point at every whole percent that isn't too close to another.
 
 It's also proved that moving, smoothing or removing a point, or setting a handle, moves no other point and changes no other join's speeds, and that setting one handle of a corner leaves the other alone (curve.stet). Turning a drag into a handle's figures is only tested.
 

@@ -1,5 +1,8 @@
 // What the page tests share.
+import json
 import test_tabs { BrowserTab, css, open_blank_tab }
+import ./curve { Curve }
+import ./design { Design }
 
 pub const panel_path =
   "M0,0 C140,0 180,-1180 400,-1180 C490,-1180 590,-1039 680,-940 C760,-988 840,-1000 1000,-1000"
@@ -11,6 +14,12 @@ pub fn open_page(address: Str = "/", browser: Str = "tab") -> BrowserTab {
   tab = open_blank_tab(browser: browser)
   tab.set_reduced_motion(true)
   tab.visit(address)
+  tab
+}
+
+pub fn open_curve(curve: Curve) -> BrowserTab {
+  tab = open_page()
+  tab.store(:unsent, "design", json.encode(Design { curve }))
   tab
 }
 

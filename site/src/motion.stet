@@ -110,3 +110,24 @@ pub fn Motion.gap_from_line(self, from: Spot, to: Spot) -> F64 {
 
   widest
 }
+
+// Whether two motions are within `limit` of each other at every moment from one time to another.
+// They can differ by no more than their chords do, plus what each strays from its chord. Where that
+// doesn't settle it, each half is tried, so no difference can hide between samples.
+pub fn Motion.stays_near(self, other: Motion, limit: F64, from: F64, to: F64) -> Bool {
+  (start, end) = (@spot_at(from), @spot_at(to))
+  (other_start, other_end) = (other.spot_at(from), other.spot_at(to))
+  apart =
+    max((start.progress - other_start.progress).abs(), (end.progress - other_end.progress).abs())
+  if apart > limit { return false }
+
+  bend = @gap_from_line(start, end) + other.gap_from_line(other_start, other_end)
+  if apart + bend <= limit { return true }
+
+  // A difference that's too near the limit to tell counts as over it.
+  if bend < rounding_allowance { return false }
+  middle = (from + to) / 2.0
+  @stays_near(other, limit, from, middle) and @stays_near(other, limit, middle, to)
+}
+
+fn Motion.spot_at(self, time: F64) -> Spot { Spot { time, progress: @progress_at(time) } }

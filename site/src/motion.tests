@@ -162,3 +162,19 @@ test "the graphed speeds are in order, and they and the playhead's are true" (sa
 
   expect latest.is_near(1.0, 1e-12)
 }
+
+// Adding a point rests on this measurement, so it's tried just on each side of the true distance.
+test "how near two motions stay matches a slow model" (sample: Sample, seed: u32) {
+  shape = sample.curve()
+  var rng = random.new(seed), bent = copy shape
+  index = rng.below(shape.points.size - 1)
+  handle = shape.points[index].leaving
+  bent.set_handle(index, :leaving, handle.reach + rng.below(5) - 2, handle.slope + rng.below(99))
+
+  (motion, other) = (Motion(shape), Motion(bent))
+  gaps = traced(shape, 2000).map(spot => (other.progress_at(spot.0) - spot.1).abs())
+    + traced(bent, 2000).map(spot => (motion.progress_at(spot.0) - spot.1).abs())
+  widest = gaps.max() else panic("there are spots")
+  expect motion.stays_near(other, widest * 1.01 + 1e-4, 0.0, 1.0)
+  expect not motion.stays_near(other, widest - 1e-7, 0.0, 1.0)
+}

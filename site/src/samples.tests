@@ -107,6 +107,12 @@ pub fn one_segment(
   ]) else panic("any two handles fit one segment")
 }
 
+// cubic-bezier(0.87, 0, 0.13, 1), whose long handles cross.
+pub fn sharp() -> Curve { one_segment(870, 0, 870, 0) }
+
+// cubic-bezier(0.3, 4, 0.7, 4), which rises far above where a point can be.
+pub fn tall() -> Curve { one_segment(300, 13_333, 300, -10_000) }
+
 // Returns the time and progress at many steps along each segment, by de Casteljau's construction.
 pub fn traced(shape: Curve, steps: Int) -> List<(F64, F64)> {
   var spots = List<(F64, F64)>()

@@ -2,7 +2,7 @@ import ./curve { Time }
 import ./joins
 import ./motion { Motion }
 import ./presets { Preset }
-import ./samples { Sample, one_segment, traced }
+import ./samples { Sample, sharp, tall, traced }
 
 test "a new point leaves a preset's shape as it was, to a fifth of a percent" {
   shape = each(Preset.all).curve()
@@ -25,10 +25,14 @@ test "a new point never makes or changes a jolt" (sample: Sample, time: Time) {
     return
   }
 
-  (divided, index) = at_time(shape, time)
-  var expected = joins.find(shape, 100, 0).map(join => join.jump)
-  expected.insert(index, 0)
-  expect joins.find(divided, 100, 0).map(join => join.jump) == expected
+  (divided, index) = at_time(shape, time) catch :reshapes { return }
+  expect divided.points[index].time == time
+
+  old_joins = joins.find(shape, 100, 0)
+  new_joins = joins.find(divided, 100, 0)
+  added = new_joins.filter(join => not old_joins.has(join))
+  expect new_joins.filter(join => old_joins.has(join)) == old_joins
+  expect 1 <= added.size <= 2 and added.all(join => join.jump == 0)
 }
 
 test "a full curve takes no more points" {
@@ -38,19 +42,13 @@ test "a full curve takes no more points" {
   expect at_time(shape, middle_of_widest_segment(shape)) fails Refusal.full
 }
 
-// cubic-bezier(0.87, 0, 0.13, 1), whose long handles cross.
-fn sharp() -> Curve { one_segment(870, 0, 870, 0) }
-
-// cubic-bezier(0.3, 4, 0.7, 4), which rises far above where a point can be.
-fn tall() -> Curve { one_segment(300, 13_333, 300, -10_000) }
-
 test "a point at 64% leaves a sharp curve's shape as it was" {
   motion = Motion(at_time(sharp(), 640).0)
   expect traced(sharp(), 500).all(spot => motion.progress_at(spot.0).is_near(spot.1, 0.005))
 }
 
 test "a point is refused where the curve is higher than a point can be" {
-  expect at_time(tall(), 500) fails _
+  expect at_time(tall(), 500) fails Refusal.reshapes
 }
 
 // Each curve's own steps are closest where it's steepest, so both are traced.
@@ -71,4 +69,29 @@ test "a new point never moves any curve by more than 0.5%" (sample: Sample, time
     (divided, _) = at_time(shape, chosen) catch _ { continue }
     expect widest_move(shape, divided) <= 0.005
   }
+}
+
+test "every preset and the sharp curve take a point at every whole percent that's free" {
+  shape = each(Preset.all.map(preset => preset.curve()) + [sharp()])
+  for time in 10..1000 by 10 {
+    if shape.points.any(point => point.time == time) { continue }
+    (divided, index) = at_time(shape, time)
+    expect divided.points[index].time == time and widest_move(shape, divided) <= 0.005
+    expect shape == sharp() or divided.points.size == shape.points.size + 1
+  }
+}
+
+// Waits at zero for all but one of its points, and then rises as the sharp curve does.
+fn sharp_with(size: Int) -> Curve {
+  handle = Handle { reach: 700, slope: 0 }
+  var points = List.filled_by(size - 1, i => Point { time: i * 10, progress: 0 })
+  points[size - 2].leaving = handle
+  points.push(Point { time: 1000, progress: 1000, arriving: handle })
+  Curve.through(points) else panic("these points make a curve")
+}
+
+test "a second point may be the 24th, but not the 25th" {
+  expect at_time(sharp_with(22), 700).0.points.size == 24
+  expect at_time(sharp_with(23), 700) fails Refusal.reshapes
+  expect at_time(sharp_with(23), 605).0.points.size == 24
 }

@@ -111,6 +111,10 @@ pub fn select(index: Int) { @chosen_index = index }
 
 pub fn add_point(time: Int) {
   (next, index) = split.at_time(@curve, time) catch refusal { return toasts.show(refusal.message) }
+  if next.points.size > @curve.points.size + 1 {
+    toasts.show("A second point was added to keep the curve's shape.")
+  }
+
   set_curve(next)
   @chosen_index = index
 }

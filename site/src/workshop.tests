@@ -1,6 +1,7 @@
 import json
-import test_tabs { css, open_blank_tab, open_tab }
-import ./driving { drawn_curve, ease_path, enter, panel_path, point_at, pull }
+import test_tabs { BrowserTab, css, open_blank_tab, open_tab }
+import ./driving { drawn_curve, ease_path, enter, open_curve, panel_path, point_at, pull }
+import ./samples { sharp, tall }
 
 with test_tabs
 
@@ -67,4 +68,38 @@ test "editing goes on when nothing can be saved" {
   tab.set_storage_full(true)
   tab.click("Ease")
   expect drawn_curve(tab) == ease_path
+}
+
+fn add_at(tab: BrowserTab, time: F64) {
+  tab.type("Playhead", "{time}")
+  tab.press_in("Playhead", "i")
+}
+
+test "a second point comes with a message, hers is selected, and one Undo removes both" {
+  message = "A second point was added to keep the curve's shape."
+  tab = open_curve(sharp())
+  add_at(tab, 0.5)
+  expect tab.count(css(".point")) == 3 and not tab.is_visible(message)
+  tab.click("Undo")
+  add_at(tab, 0.64)
+  expect tab.count(css(".point")) == 4 and tab.is_visible(message)
+  expect (tab.value("Time"), tab.value("Progress")) == ("64", "89.1")
+  expect tab.is_visible("No jolts, from start to finish.")
+  tab.click("Undo")
+  expect drawn_curve(tab) == "M0,0 C870,0 130,-1000 1000,-1000" and tab.is_disabled("Undo")
+}
+
+test "a point that would change the shape is refused, and leaves Undo and Redo as they were" {
+  tab = open_curve(tall())
+  before = drawn_curve(tab)
+  enter(tab, "Duration", "300")
+  tab.click("Undo")
+  match each("playhead", "button", "double click") {
+    "playhead" => add_at(tab, 0.5)
+    "button" => tab.click("Add a point")
+    else => tab.double_click(css("#curve-plot"))
+  }
+
+  expect tab.is_visible("A point there would change the curve's shape.")
+  expect drawn_curve(tab) == before and tab.is_disabled("Undo") and not tab.is_disabled("Redo")
 }
