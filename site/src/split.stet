@@ -1,5 +1,5 @@
 // Adds a point on a curve, and keeps the curve's shape.
-import ./curve { Curve, Handle, Point, max_points, max_progress, min_gap, min_progress }
+import ./curve { Curve, Handle, Point, Side, max_points, max_progress, min_gap, min_progress }
 import ./motion { Motion, Segment }
 import ./spot { from_thousandths, to_thousandths }
 
@@ -19,10 +19,17 @@ pub fn at_time(curve: Curve, time: Int) -> (Curve, Int) {
   index = curve.points.find_where(point => point.time > time - min_gap) else fail Refusal.crowded
   if index == 0 or curve.points[index].time < time + min_gap { fail Refusal.crowded }
 
-  if cut(curve, index, [time]) is some(divided) { return (divided, index) }
-  for second in second_times(curve.points[index - 1], curve.points[index], time) {
-    divided = cut(curve, index, [time, second].sorted()) else continue
-    return (divided, if second < time { index + 1 } else { index })
+  (from, to) = (curve.points[index - 1], curve.points[index])
+  var alone = cut(curve, index, [time])
+  for side in Side.all { fit_reach(edit alone, index, side, curve) }
+
+  if keeps_shape(curve, alone, from.time, to.time) { return (alone, index) }
+  if curve.points.size + 2 > max_points { fail Refusal.reshapes }
+  for second in second_times(from, to, time) {
+    paired = cut(curve, index, [min(time, second), max(time, second)])
+    if keeps_shape(curve, paired, from.time, to.time) {
+      return (paired, if second < time { index + 1 } else { index })
+    }
   }
 
   fail Refusal.reshapes
@@ -45,17 +52,34 @@ fn second_times(from: Point, to: Point, time: Int) -> List<Int> {
     .sorted_by(second => clock.rate(clock.solve(from_thousandths(second))))
 }
 
-// Puts points at these times in the segment that ends at `index`. Returns none if that makes too
-// many, or changes the shape, as it can when a figure has to be rounded or cut short.
-fn cut(curve: Curve, index: Int, times: [Int]) -> Curve? {
-  (from, to) = (curve.points[index - 1], curve.points[index])
-  points = curve.points[..index - 1] + divide(from, to, times) + curve.points[index + 1..]
-  divided = try Curve.through(points)
-  if keeps_shape(curve, divided, from.time, to.time) { divided } else { none }
+// A short, steep handle's tip moves far when its reach is rounded. The handle that faces it can
+// often make up for that, so this gives it the nearest reach that keeps the shape, if any does.
+fn fit_reach(edit divided: Curve, index: Int, side: Side, original: Curve) {
+  handle = divided.points[index].handle(side)
+  end = if side == :arriving { index } else { index + 1 }
+  (from, to) = (divided.points[end - 1].time, divided.points[end].time)
+  reaches = List.filled_by(to - from - 1, i => i + 1)
+  var trial = copy divided
+  for reach in reaches.sorted_by(reach => (reach - handle.reach).abs()) {
+    trial.set_handle(index, side, reach, handle.slope)
+    if keeps_shape(original, trial, from, to) {
+      divided = trial
+      return
+    }
+  }
 }
 
 fn keeps_shape(curve: Curve, divided: Curve, from: Int, to: Int) -> Bool {
-  Motion(curve).stays_near(Motion(divided), max_change, from_thousandths(from), from_thousandths(to))
+  Motion(curve)
+    .stays_near(Motion(divided), max_change, from_thousandths(from), from_thousandths(to))
+}
+
+// Puts points at these times in the segment that ends at `index`. That changes the shape wherever a
+// figure has to be rounded or cut short.
+fn cut(curve: Curve, index: Int, times: [Int]) -> Curve {
+  parts = divide(curve.points[index - 1], curve.points[index], times)
+  points = curve.points[..index - 1] + parts + curve.points[index + 1..]
+  Curve.through(points) else panic("each handle was fitted to its segment")
 }
 
 // Each part of a Bézier has handles in proportion to its share of `u`.

@@ -2,7 +2,7 @@ import ./curve { Time }
 import ./joins
 import ./motion { Motion }
 import ./presets { Preset }
-import ./samples { Sample, sharp, tall, traced }
+import ./samples { Sample, one_segment, sharp, tall, traced }
 
 test "a new point leaves a preset's shape as it was, to a fifth of a percent" {
   shape = each(Preset.all).curve()
@@ -94,4 +94,13 @@ test "a second point may be the 24th, but not the 25th" {
   expect at_time(sharp_with(22), 700).0.points.size == 24
   expect at_time(sharp_with(23), 700) fails Refusal.reshapes
   expect at_time(sharp_with(23), 605).0.points.size == 24
+}
+
+test "no second point comes where a handle of the first can make up for rounding" {
+  // This is cubic-bezier(0, 0.55, 0.45, 1), as nearly as a handle can stand upright.
+  shape = one_segment(6, 91_667, 550, 0)
+  for time in 50..1000 by 50 {
+    (divided, _) = at_time(shape, time)
+    expect divided.points.size == 3 and widest_move(shape, divided) <= 0.005
+  }
 }
