@@ -1,4 +1,7 @@
+import codec
+import json
 import test_tabs
+import ./design { Design }
 import ./driving { drawn_curve, ease_path, enter, open_page, panel_path }
 
 with test_tabs
@@ -21,4 +24,35 @@ test "a preset asks before it replaces her curve, but not before it replaces ano
   expect drawn_curve(tab) == ease_path and tab.value("Duration") == "300"
   tab.click("Undo")
   expect tab.value("Time") == "41"
+}
+
+test "however little she has changed the curve, nothing replaces it without a yes" {
+  set_time_limit(120s)
+  tab = open_page()
+  match each("point", "handle", "speed", "corner", "added", "removed", "unfinished entry") {
+    "point" => tab.press_in("Point 3", "up")
+    "handle" => tab.press_in("Handle after point 1", "right")
+    "speed" => enter(tab, "Speed after", "1")
+    "corner" => tab.click("Keep smooth")
+    "added" => tab.click("Add a point")
+    "removed" => tab.click("Remove this point")
+    else => {
+      tab.type("Time", "41")
+      tab.click("Ease")
+      tab.press("escape")
+      expect tab.value("Time") == "41"
+    }
+  }
+
+  (drawn, saved) = (drawn_curve(tab), tab.stored(:unsent, "design"))
+  for preset in Preset.all {
+    tab.click(preset.label)
+    tab.press("escape")
+    expect drawn_curve(tab) == drawn and tab.stored(:unsent, "design") == saved
+  }
+
+  tab.visit("/#design={codec.base64_url(json.encode(Design.first()))}")
+  tab.press("escape")
+  tab.reload()
+  expect drawn_curve(tab) == drawn and tab.stored(:unsent, "design") == saved
 }
