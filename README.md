@@ -14,7 +14,6 @@ The spec leaves these open. The figures are for the default duration of 800 ms.
 1. **Should jolts and settling also be measured on the exported stops?** They're measured on the curve alone. The smoothed Panel has "No jolts" at a limit of 25 %/s, yet its stops change speed by up to 241 %/s at the default tolerance, and 73 %/s at the finest. Panel settles in 619 ms, and its stops in 640 ms. Holding the stops to the limit would take many more of them.
 2. **Should a very quick change of speed count as a jolt?** Only the speeds exactly at a join are compared. With the shortest level handle, a motion can go from 122 %/s to rest in a millisecond and not be flagged. The speeds could be compared over a frame instead.
 3. **Should every corner get a stop?** A line may cut a corner by up to the tolerance, so Bounce misses a touchdown at 34 of the 50 tolerances, though not at the default. A corner can also get two stops where one would do. Pinning a stop to each could lengthen other lists.
-4. **Should a replaced design outlast a reload?** There's one design, and Undo's history isn't saved. So work that a preset or a link has replaced is gone after a reload, and a preset doesn't ask first.
 
 ## Using it
 
@@ -72,7 +71,8 @@ The rest is only tested. The overshoot, the settling time, the top speed and the
 - The tolerance, from 0.1% to 5%, is a difference in progress at the same moment.
 - A motion has settled once it stays within a band around 100%, which starts at ±2%.
 - A curve has at most 24 points, at least 1% apart in time and between -100% and 200% in progress. A handle can be 100 times as steep as a steady motion, but not vertical. A figure that's out of range becomes the nearest that's allowed.
-- Tabs share one design, and a change in one clears the others' undo history. A link asks before it replaces your work.
+- Tabs share one design, and a change in one clears the others' undo history. That history doesn't outlast a reload.
+- A link or a preset asks before it replaces your work, and declining changes nothing. A preset doesn't ask if your curve is exactly one of the presets, whatever your other settings, which it keeps.
 
 ## The code
 

@@ -56,3 +56,18 @@ test "however little she has changed the curve, nothing replaces it without a ye
   tab.reload()
   expect drawn_curve(tab) == drawn and tab.stored(:unsent, "design") == saved
 }
+
+test "no key changes the curve behind the question, so declining changes nothing" {
+  tab = open_page()
+  enter(tab, "Time", "41")
+  drawn = drawn_curve(tab)
+  tab.click("Ease")
+  for key in ["backspace", "a", "ctrl+z"] {
+    tab.press(key)
+    expect drawn_curve(tab) == drawn
+  }
+
+  tab.click("Keep mine")
+  tab.press("ctrl+z")
+  expect drawn_curve(tab) == panel_path and tab.is_disabled("Undo")
+}

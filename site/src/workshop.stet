@@ -1,6 +1,7 @@
 // The design that's being worked on, and what follows from it.
 import storage
 import extra/undo { History }
+import widgets/dialog
 import widgets/toasts
 import ./curve { Curve }
 import ./design { Design, max_band }
@@ -105,7 +106,21 @@ pub fn reshape(make_change: fn(edit Curve)) {
 
 pub fn open(shared: Design) { change(shared) }
 
-pub fn start_from(preset: Preset) { set_curve(preset.curve()) }
+pub action start_from(preset: Preset) {
+  skip if running
+
+  if await may_replace_with(preset) { set_curve(preset.curve()) }
+}
+
+fn may_replace_with(preset: Preset) -> Bool {
+  if Preset.all.any(other => other.curve() == @design.curve) { return true }
+  await dialog.confirm(
+    "Start from {preset.label}?",
+    detail: "It will replace the curve that you were working on.",
+    accept: "Replace it",
+    decline: "Keep mine",
+  )
+}
 
 pub fn select(index: Int) { @chosen_index = index }
 
