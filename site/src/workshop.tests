@@ -54,13 +54,16 @@ test "another tab's change ends a drag" {
   expect drawn_curve(tab) == ease_path
 }
 
-test "a saved curve that would run backward isn't loaded" {
+const afresh = "Your saved design couldn't be read, so the page has started afresh."
+
+test "a saved curve that would run backward isn't loaded, and the page says so" {
   tab = open_tab("/")
+  expect not tab.is_visible(afresh)
   enter(tab, "Time", "41")
   text = tab.stored(:unsent, "design") else panic("it was saved")
   tab.store(:unsent, "design", text.replace(`"reach":140`, `"reach":900`))
   tab.reload()
-  expect drawn_curve(tab) == panel_path
+  expect drawn_curve(tab) == panel_path and tab.is_visible(afresh)
 }
 
 test "editing goes on when nothing can be saved" {
