@@ -66,6 +66,23 @@ test "a saved curve that would run backward isn't loaded, and the page says so" 
   expect drawn_curve(tab) == panel_path and tab.is_visible(afresh)
 }
 
+test "whatever is saved, the page opens the latest design or says that it has started afresh" {
+  ease = json.encode(Design { curve: Preset.ease.curve() })
+  texts: List<Text?> = [none, ease, ease.first_bytes(40)]
+  (latest, earlier) = (each(texts), each(texts))
+  tab = open_tab("/")
+  tab.store(:unsent, "design", latest)
+  tab.store(:local, "design", earlier)
+  tab.reload()
+  hers = if latest is none { earlier } else { latest }
+  expect drawn_curve(tab) == (if hers == ease { ease_path } else { panel_path })
+  expect tab.is_visible(afresh) == (hers is not none and hers != ease)
+
+  enter(tab, "Duration", "300")
+  tab.reload()
+  expect tab.value("Duration") == "300" and not tab.is_visible(afresh)
+}
+
 test "editing goes on when nothing can be saved" {
   tab = open_tab("/")
   tab.set_storage_full(true)
