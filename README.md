@@ -60,7 +60,7 @@ The generated curves that the tests use have from 2 to 24 points, and reach ever
 
 It's also proved that moving, smoothing or removing a point, or setting a handle, moves no other point and changes no other join's speeds, and that setting one handle of a corner leaves the other alone (curve.stet). Turning a drag into a handle's figures is only tested.
 
-A design from a link or from the browser's storage is checked against the rules as it's read, and refused if it breaks one. A refused link says so, and a refused saved design is set aside without a notice. Links are tested on both sides of the limits.
+A design from a link or from the browser's storage is checked against the rules as it's read, and refused if it breaks one. A refused link says so, and after a refused saved design, the page opens on Panel and says that it has started afresh. Links are tested on both sides of the limits.
 
 The rest is only tested. The overshoot, the settling time, the top speed and the speed graph's readings are compared with the slow model. Page tests cover that a point or a handle follows the pointer, that Escape or the window's loss of focus abandons a drag, that a drag finishes an entry in a field, that a touch on a phone takes the knob that it's on, that the keyboard reaches every point's figures, and undo, saving and links. The design is saved in an area that outlasts a crash of the browser, though a real crash was only tried by hand.
 

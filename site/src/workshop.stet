@@ -31,7 +31,10 @@ var latest_run: Run? = none
 var drag: Drag? = none
 var chosen_index = 1
 
-pub live design = @saved.found else @saved_earlier.value
+live is_unreadable = @saved.found is none and (@saved.is_unreadable or @saved_earlier.is_unreadable)
+live stand_in = if @is_unreadable { Design.first() } else { @saved_earlier.value }
+
+pub live design = @saved.found else @stand_in
 pub live can_undo = @history.can_undo()
 pub live can_redo = @history.can_redo()
 pub live is_dragging = @drag is not none
@@ -44,6 +47,13 @@ pub live settling_time = @motion.settling_time(from_thousandths(@design.band))
 pub live stops = Stops.following(@motion, @design.tolerance)
 pub live all_joins = joins.find(@curve, @duration, @design.jolt_limit)
 pub live jolts = @all_joins.filter(join => join.is_flagged)
+
+task report_unreadable {
+  run while @is_unreadable
+
+  message = "Your saved design couldn't be read, so the page has started afresh."
+  toasts.show(message, kind: :warning, duration: 0s)
+}
 
 // Every change comes through here.
 fn change(next: Design, run: Run? = none) {

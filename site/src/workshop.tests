@@ -85,6 +85,7 @@ test "whatever is saved, the page opens the latest design or says that it has st
 
 test "editing goes on when nothing can be saved" {
   tab = open_tab("/")
+  tab.store(:unsent, "design", each(none, some("damaged")))
   tab.set_storage_full(true)
   tab.click("Ease")
   expect drawn_curve(tab) == ease_path
