@@ -7,14 +7,6 @@ Shape an animation's timing from joined curve segments, watch its speed, and exp
     stet prove          # proves the claims
     stet release        # writes the site to site/dist
 
-## Questions for the owner
-
-The spec leaves these open. The figures are for the default duration of 800 ms.
-
-1. **Should jolts and settling also be measured on the exported stops?** They're measured on the curve alone. The smoothed Panel has "No jolts" at a limit of 25 %/s, yet its stops change speed by up to 241 %/s at the default tolerance, and 73 %/s at the finest. Panel settles in 619 ms, and its stops in 640 ms. Holding the stops to the limit would take many more of them.
-2. **Should a very quick change of speed count as a jolt?** Only the speeds exactly at a join are compared. With the shortest level handle, a motion can go from 122 %/s to rest in a millisecond and not be flagged. The speeds could be compared over a frame instead.
-3. **Should every corner get a stop?** A line may cut a corner by up to the tolerance, so Bounce misses a touchdown at 34 of the 50 tolerances, though not at the default. A corner can also get two stops where one would do. Pinning a stop to each could lengthen other lists.
-
 ## Using it
 
 1. Pick a curve to start from. Drag its round points and diamond handles, move them with the arrow keys, or type exact figures under the graph, which Enter goes to. A double click adds a point, `I` adds one at the playhead, and `?` lists the keys.
@@ -38,7 +30,7 @@ The generated curves that the tests use have from 2 to 24 points, and reach ever
 - Proved: that holds for the numbers that are handed to each format, and the stops' times only increase (stops.stet).
 - Only tested: writing those numbers as code, by reading each format back.
 
-**A join is flagged whenever the speeds on its two sides differ by more than your limit,** and at no other time. These are the curve's joins, and not the exported stops.
+**A join is flagged whenever the speeds on its two sides differ by more than your limit,** and at no other time. That has two limits. Jolts belong to the curve's joins, so the exported stops' own changes of speed aren't flagged. And only the speeds exactly at a join are compared, so a quick change just beside one isn't flagged either.
 
 - Proved, with no rounding, for the slopes that a point stores. So is that a join has its point's time, that its two speeds are the nearest whole numbers, that its jump is the exact difference rounded up, and that a point which is kept smooth is never flagged (joins.stet). Those slopes are the speeds that the played segments report at their ends, to a millionth of a steady speed (join_speeds.stet).
 - Only tested: that those are also the speeds that you'd clock from the motion's places, and that the page lists and marks the flagged joins.
@@ -48,7 +40,9 @@ The generated curves that the tests use have from 2 to 24 points, and reach ever
 - Checked on every call: the page measures each line's gap from the curve, and it's proved that no line is returned which fails that measurement (stops.stet). If even a line that lasts a millionth of the animation failed, the page would panic.
 - Only tested: that the measurement agrees with the slow model, and that the panic never comes. On the sharpest curves, such a line uses under half of the finest tolerance.
 
-**The list of stops is short,** but may not be the shortest.
+**Every corner, and every point where the motion is still, is among the stops, exactly.** Those are the points whose two speeds differ at all, or are both zero. That's so in every format and at every tolerance, whatever the jolt limit and the duration.
+
+**The list of stops is short,** but may not be the shortest. Any other stop is left out if the tolerance can be kept without it.
 
 - Proved: by that same measurement, no one stop could be left out (stops.stet).
 - Only tested: how it compares with the fewest lines that a search of the slow model's samples finds. A generated curve may have a third more and three besides, and a fixed set of 30 curves may have 8% more in all.
@@ -70,6 +64,7 @@ The rest is only tested. The overshoot, the settling time, the top speed and the
 - Speed is in percent of the way per second, so a shorter duration makes a jolt harder. The limit is a whole number, and a jump is rounded up when it's shown.
 - The tolerance, from 0.1% to 5%, is a difference in progress at the same moment.
 - A motion has settled once it stays within a band around 100%, which starts at ±2%.
+- The Measures card describes the curve. The Export card gives the overshoot and the settling time of the stops as a browser would play them, with the same band, duration and rounding.
 - A curve has at most 24 points, at least 1% apart in time and between -100% and 200% in progress. A handle can be 100 times as steep as a steady motion, but not vertical. A figure that's out of range becomes the nearest that's allowed.
 - Tabs share one design, and a change in one clears the others' undo history. That history doesn't outlast a reload.
 - A link or a preset asks before it replaces your work, and declining changes nothing. A preset doesn't ask if your curve is exactly one of the presets, whatever your other settings, which it keeps.
