@@ -29,7 +29,7 @@ fn read_back(format: Format, code: Str) -> List<Stop> {
 }
 
 test "every format gives the stops exactly" (sample: Sample, tolerance: Tolerance) {
-  stops = Stops.following(Motion(sample.curve()), tolerance)
+  stops = Stops.following(sample.curve(), tolerance)
   for format in Format.all {
     expect read_back(format, format.write(stops, 800)) == stops.list
   }

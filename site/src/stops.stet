@@ -1,6 +1,7 @@
 // Turns a motion into a short list of stops, with a straight line from each to the next.
+import ./curve { Curve, Point, whole }
 import ./motion { Motion }
-import ./spot { Spot, from_thousandths, to_thousandths }
+import ./spot { Spot, from_thousandths }
 
 // A stop is counted in the last decimal places that are exported, so the line that's measured
 // against the curve is exactly the one that a browser will play.
@@ -20,20 +21,42 @@ pub type Stops { pub readonly list: List<Stop> }
   claim @list.size >= 2 and @list[0] == first_stop and @list[@list.size - 1] == last_stop
   claim every i in 1..@list.size { @list[i - 1].time < @list[i].time }
 
-pub fn Stops.following(motion: Motion, tolerance: Tolerance) -> Stops {
-  claim stays_within(motion, result.list, tolerance)
-  claim has_no_spare_stop(motion, result.list, tolerance)
+pub fn Stops.following(curve: Curve, tolerance: Tolerance) -> Stops {
+  claim stays_within(Motion(curve), result.list, tolerance)
+  claim has_no_spare_stop(curve, Motion(curve), result.list, tolerance)
+  claim every point in curve.points {
+    if is_corner_or_still(point) {
+      any stop in result.list { is_exactly_on(stop, point) }
+    }
+  }
 
-  var list: List<Stop> = [first_stop], latest = first_stop
-  while latest.time < full_time {
-    invariant list.size >= 1 and list[0] == first_stop and list[list.size - 1] == latest
-    invariant stays_within(motion, list, tolerance) and has_no_spare_stop(motion, list, tolerance)
+  motion = Motion(curve)
+  var list: List<Stop> = [first_stop]
+  for point in curve.points[1..] {
+    if point.arriving.slope == point.leaving.slope and point.leaving.slope != 0 { continue }
+    list.extend(stretch(motion, list[list.size - 1], stop_on(point), tolerance)[1..])
+  }
 
-    latest = next_stop(motion, latest, tolerance)
+  Stops { list }
+}
+
+// Returns the stops from one that has to be there to the next, including both.
+fn stretch(motion: Motion, from: Stop, to: Stop, tolerance: Tolerance) -> List<Stop> {
+  require from.time < to.time
+  claim result.size >= 2 and result[0] == from and result[result.size - 1] == to
+  claim every i in 1..result.size { result[i - 1].time < result[i].time }
+  claim stays_within(motion, result, tolerance) and needs_every_stop(motion, result, tolerance)
+
+  var list: List<Stop> = [from], latest = from
+  while latest.time < to.time {
+    invariant list.size >= 1 and list[0] == from and list[list.size - 1] == latest
+    invariant stays_within(motion, list, tolerance) and needs_every_stop(motion, list, tolerance)
+
+    latest = next_stop(motion, latest, to, tolerance)
 
     // The search doesn't try every time, so an earlier stop may turn out to reach this one.
     while list.size >= 2 and is_close(motion, list[list.size - 2], latest, tolerance) {
-      invariant stays_within(motion, list, tolerance) and has_no_spare_stop(motion, list, tolerance)
+      invariant stays_within(motion, list, tolerance) and needs_every_stop(motion, list, tolerance)
       invariant list.size >= 1 and is_within(motion, list[list.size - 1], latest, tolerance)
 
       _ = list.pop()
@@ -42,70 +65,91 @@ pub fn Stops.following(motion: Motion, tolerance: Tolerance) -> Stops {
     list.push(latest)
   }
 
-  Stops { list }
+  list
+}
+
+spec fn is_corner_or_still(point: Point) -> Bool {
+  (before, after) = (point.arriving.slope, point.leaving.slope)
+  before != after or (before == 0 and after == 0)
+}
+
+// A point is in thousandths.
+spec fn is_exactly_on(stop: Stop, point: Point) -> Bool {
+  stop.time * 1000 == point.time * full_time
+    and stop.progress * 1000 == point.progress * full_progress
 }
 
 spec fn stays_within(motion: Motion, list: [Stop], tolerance: Tolerance) -> Bool {
   every i in 1..list.size { is_within(motion, list[i - 1], list[i], tolerance) }
 }
 
-// A stop would be spare if a line could go straight from the one before it to the one after.
-spec fn has_no_spare_stop(motion: Motion, list: [Stop], tolerance: Tolerance) -> Bool {
+// No line could go straight from the stop before one to the stop after it.
+spec fn needs_every_stop(motion: Motion, list: [Stop], tolerance: Tolerance) -> Bool {
   every i in 2..list.size { not is_within(motion, list[i - 2], list[i], tolerance) }
+}
+
+// The same, but for the stops that have to be there.
+spec fn has_no_spare_stop(
+  curve: Curve,
+  motion: Motion,
+  list: [Stop],
+  tolerance: Tolerance,
+) -> Bool {
+  every i in 2..list.size {
+    if is_within(motion, list[i - 2], list[i], tolerance) {
+      any point in curve.points {
+        is_corner_or_still(point) and is_exactly_on(list[i - 1], point)
+      }
+    }
+  }
 }
 
 spec fn is_within(motion: Motion, from: Stop, to: Stop, tolerance: Tolerance) -> Bool {
   motion.gap_from_line(from.spot(), to.spot()) <= F64(tolerance) / 1000.0
 }
 
-// Finds the farthest stop that one line can reach. It tries whole percents first, and only adds a
-// decimal place while that could lengthen the line by a good part.
-fn next_stop(motion: Motion, from: Stop, tolerance: Tolerance) -> Stop {
-  require from.time < full_time
-  claim from.time < result.time and (result.time < full_time or result == last_stop)
+// Finds the farthest stop that one line can reach, up to `end`. It tries whole percents first, and
+// only adds a decimal place while that could lengthen the line by a good part.
+fn next_stop(motion: Motion, from: Stop, end: Stop, tolerance: Tolerance) -> Stop {
+  require from.time < end.time
+  claim from.time < result.time and (result.time < end.time or result == end)
   claim is_within(motion, from, result, tolerance)
 
-  var best = stop_at(motion, from.time + 1, tolerance), limit = full_time
+  if is_close(motion, from, end, tolerance) { return end }
+  var best = from, limit = end.time
   for stride in [10_000, 1000, 100, 10, 1] {
-    invariant from.time < best.time and (best.time < full_time or best == last_stop)
-    invariant best.time == from.time + 1 or is_within(motion, from, best, tolerance)
+    invariant best == from
+      or (from.time < best.time < end.time and is_within(motion, from, best, tolerance))
 
     for count in reverse best.time / stride..=limit / stride {
       stop = stop_at(motion, count * stride, tolerance)
-      if stop.time > best.time and is_close(motion, from, stop, tolerance) {
+      if best.time < stop.time < end.time and is_close(motion, from, stop, tolerance) {
         best = stop
         break
       }
     }
 
     if best.time - from.time >= 10 * stride { break }
-    limit = best.time + stride
+    limit = min(best.time + stride, end.time)
   }
 
-  // The search began from a line of one millionth, which it never measured. A curve's limits on
-  // slope and reach keep it from bending much in so short a time, which the tests try at their
-  // worst.
-  if best.time == from.time + 1 and not is_close(motion, from, best, tolerance) {
+  // The last line that the search tries lasts one millionth. A curve's limits on slope and reach
+  // keep it from bending much in so short a time, which the tests try at their worst.
+  if best == from {
     panic("no curve bends past the tolerance in a millionth of the time")
   }
 
-  prefer_join(motion, from, best, tolerance)
+  best
 }
 
-// A line that would end just past a join ends on it instead, so that a bounce touches down. One
-// that ends well past a join may still cut its corner.
-fn prefer_join(motion: Motion, from: Stop, farthest: Stop, tolerance: Tolerance) -> Stop {
-  (index, _) = motion.locate(farthest.spot().time)
-  time = to_thousandths(motion.segments[index].time.at(0.0)) * (full_time / 1000)
-  join = stop_at(motion, time, tolerance)
-  is_just_behind =
-    from.time < join.time and (farthest.time - join.time) * 10 < join.time - from.time
-  if is_just_behind and is_close(motion, from, join, tolerance) { join } else { farthest }
+fn stop_on(point: Point) -> Stop {
+  Stop {
+    time: point.time * (full_time / whole),
+    progress: point.progress * (full_progress / whole),
+  }
 }
 
 fn stop_at(motion: Motion, time: Int, tolerance: Tolerance) -> Stop {
-  if time >= full_time { return last_stop }
-
   // Three decimal places are enough, unless rounding to them would use up much of the tolerance.
   places = if tolerance < 5 { 4 } else { 3 }
   progress = motion.progress_at(F64(time) / F64(full_time)).round_to(places)

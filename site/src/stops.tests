@@ -1,10 +1,11 @@
 import ./curve { Curve, Handle, Point, max_slope }
 import ./presets { Preset }
 import ./samples { Sample, one_segment, scattered, traced, zigzag }
+import ./split
 
 // Measures the stops against the slow model, and not by the function that chose them.
 fn expect_to_follow(shape: Curve, tolerance: Tolerance, steps: Int) {
-  stops = Stops.following(Motion(shape), tolerance)
+  stops = Stops.following(shape, tolerance)
   gaps = traced(shape, steps).map(((time, progress)) => (stops.progress_at(time) - progress).abs())
   widest = gaps.max() else panic("there are spots")
   reported = stops.widest_gap(Motion(shape))
@@ -13,12 +14,12 @@ fn expect_to_follow(shape: Curve, tolerance: Tolerance, steps: Int) {
 }
 
 test "a straight line needs only its ends" {
-  expect Stops.following(Motion(Preset.steady.curve()), 1).list == [first_stop, last_stop]
+  expect Stops.following(Preset.steady.curve(), 1).list == [first_stop, last_stop]
 }
 
 test "a parabola gets the fewest stops that can lie on it" {
   // A line of length h strays from t² by h²/4, so 1.1% allows a length of 0.21, and needs five.
-  stops = Stops.following(Motion(one_segment(333, 0, 333, 2000)), 11)
+  stops = Stops.following(one_segment(333, 0, 333, 2000), 11)
   expect stops.list.size == 6
 }
 
@@ -41,9 +42,38 @@ test "the stops follow the narrowest and tallest segment" {
 }
 
 test "a bounce's stops land exactly on its bounces" {
-  stops = Stops.following(Motion(Preset.bounce.curve()), 10)
+  stops = Stops.following(Preset.bounce.curve(), each(1..=50))
   expect stops.list.filter(stop => stop.progress == 10_000).map(stop => stop.time)
     == [390_000, 750_000, 1_000_000]
+}
+
+test "a hold is one level line" {
+  list = Stops.following(Preset.two_step.curve(), each(1..=50)).list
+  expect list.filter(stop => 400_000 <= stop.time <= 600_000)
+    == [Stop { time: 400_000, progress: 5000 }, Stop { time: 600_000, progress: 5000 }]
+}
+
+fn matters(point: Point) -> Bool {
+  speeds = [point.arriving.slope, point.leaving.slope]
+  speeds[0] != speeds[1] or speeds == [0, 0]
+}
+
+test "every corner and still point of any curve is exported" (
+  sample: Sample,
+  tolerance: Tolerance,
+) {
+  spots = Stops.following(sample.curve(), tolerance).spots()
+  expect sample.curve().points.filter(matters).all(point => spots.has(Spot.of_point(point)))
+}
+
+test "a smooth, moving point gets no stop, but the slightest corner does" {
+  var shape = split.at_time(Preset.steady.curve(), 500).0
+  expect Stops.following(shape, 10).list == [first_stop, last_stop]
+  shape.unlink(1)
+  expect Stops.following(shape, 10).list == [first_stop, last_stop]
+  shape.set_handle(1, :leaving, 100, 1001)
+  expect Stops.following(shape, 10).list
+    == [first_stop, Stop { time: 500_000, progress: 5000 }, last_stop]
 }
 
 test "the stops follow the busiest curve" { expect_to_follow(zigzag(), 1, 4000) }
@@ -83,8 +113,10 @@ test "a line of a millionth uses at most half the finest tolerance, on any curve
 }
 
 // Tries every way to put stops on the slow model's spots, and returns the fewest lines that do.
+// None may pass a corner or a still point.
 fn fewest_lines(shape: Curve, tolerance: Tolerance) -> Int {
-  (spots, room) = (traced(shape, 6000 / shape.points.size), F64(tolerance) / 1000.0)
+  steps = 6000 / shape.points.size
+  (spots, room) = (traced(shape, steps), F64(tolerance) / 1000.0)
   var fewest = List.filled_by(spots.size, i => i)
   for from, (start, height) in spots {
     // A line passes near enough to every spot so far if its slope is between these.
@@ -95,6 +127,9 @@ fn fewest_lines(shape: Curve, tolerance: Tolerance) -> Int {
       least = max(least, (rise - room) / run)
       most = min(most, (rise + room) / run)
       if least > most { break }
+
+      // A point is traced twice, and the second time it begins the next segment.
+      if to % (steps + 1) == 0 and matters(shape.points[to / (steps + 1)]) { break }
     }
   }
 
@@ -102,7 +137,7 @@ fn fewest_lines(shape: Curve, tolerance: Tolerance) -> Int {
 }
 
 fn lines(shape: Curve, tolerance: Tolerance) -> Int {
-  Stops.following(Motion(shape), tolerance).list.size - 1
+  Stops.following(shape, tolerance).list.size - 1
 }
 
 test "no curve gets far more stops than it needs" (sample: Sample, tolerance: Tolerance) {
@@ -118,19 +153,20 @@ test "over curves of every size, the stops are within 8% of the fewest" {
   expect shapes.sum(shape => lines(shape, tolerance)) * 100 <= fewest * 108
 }
 
-// One would do, but the spec asks for a short list and not for the shortest.
-test "two straight lines that meet between whole percents get at most two stops there" {
-  (rising, level) = (Handle { reach: 50, slope: 8000 }, Handle { reach: 50, slope: 0 })
+test "two straight lines that meet between whole percents get one stop there" {
+  (progress, before, after) = each((1000, 8000, 0), (500, 4000, 568))
+  (steep, gentle) = (Handle { reach: 50, slope: before }, Handle { reach: 50, slope: after })
   shape = Curve.through([
-    Point { time: 0, progress: 0, leaving: rising },
-    Point { time: 125, progress: 1000, arriving: rising, leaving: level },
-    Point { time: 1000, progress: 1000, arriving: level },
+    Point { time: 0, progress: 0, leaving: steep },
+    Point { time: 125, progress, arriving: steep, leaving: gentle },
+    Point { time: 1000, progress: 1000, arriving: gentle },
   ]) else panic("these points make a curve")
-  expect Stops.following(Motion(shape), 10).list.size <= 4
+  expect Stops.following(shape, 10).list
+    == [first_stop, Stop { time: 125_000, progress: progress * 10 }, last_stop]
 }
 
 test "a stop that a later one makes needless is dropped" {
   // The search first stops at 8.5%.
-  stops = Stops.following(Motion(Preset.spring.curve()), 12)
-  expect stops.list.size == 15 and stops.list.all(stop => stop.time != 85_000)
+  stops = Stops.following(Preset.spring.curve(), 12)
+  expect stops.list.size == 16 and stops.list.all(stop => stop.time != 85_000)
 }

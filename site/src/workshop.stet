@@ -44,7 +44,7 @@ pub live duration = @design.duration
 pub live motion = Motion(@curve)
 pub live peak = @motion.overshoot()
 pub live settling_time = @motion.settling_time(from_thousandths(@design.band))
-pub live stops = Stops.following(@motion, @design.tolerance)
+pub live stops = Stops.following(@curve, @design.tolerance)
 pub live all_joins = joins.find(@curve, @duration, @design.jolt_limit)
 pub live jolts = @all_joins.filter(join => join.is_flagged)
 
