@@ -35,6 +35,13 @@ test "a jolt that comes and goes doesn't resize the graph" {
   expect tab.bounding_box(css("#curve-plot")) == before
 }
 
+test "a long list of stops doesn't make the page taller than a laptop's window" {
+  tab = open_page()
+  tab.resize(1400, 800)
+  tab.type("Tolerance", "1")
+  expect tab.bounding_box(css(".workshop")).height <= 800.0
+}
+
 test "random clicks and keys don't break the page" {
   set_time_limit(120s)
   open_page().run_random_steps(150)

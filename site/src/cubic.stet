@@ -10,6 +10,10 @@ pub fn Cubic.bezier(first: F64, second: F64, third: F64, last: F64) -> Cubic {
   }
 }
 
+pub fn Cubic.line(first: F64, last: F64) -> Cubic {
+  Cubic { constant: first, linear: last - first, square: 0.0, cube: 0.0 }
+}
+
 pub fn Cubic.at(self, u: F64) -> F64 { @constant + u * (@linear + u * (@square + u * @cube)) }
 
 pub fn Cubic.rate(self, u: F64) -> F64 { @linear + u * (2.0 * @square + u * 3.0 * @cube) }

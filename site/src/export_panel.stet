@@ -5,6 +5,8 @@ import extra/viewer_parts
 import widgets/tabs
 import ./figures
 import ./formats { Format }
+import ./measure { Measures, Overshoot, Settling }
+import ./motion { Motion }
 import ./spot { from_thousandths }
 import ./workshop
 
@@ -12,6 +14,7 @@ pub var shows_stops = true
 var format = Format.css
 
 live code = @format.write(workshop.stops, workshop.duration)
+live played = Motion.straight_through(workshop.stops.spots())
 
 pub view ExportPanel() {
   <section class="export card" aria-label="Export">
@@ -29,6 +32,11 @@ pub view ExportPanel() {
           "widest gap {figures.percent(workshop.stops.widest_gap(workshop.motion), places: 2)}"
         </span>
       </p>
+      <p class="hint">"As a browser plays these stops:"</p>
+      <Measures>
+        <Overshoot peak={@played.overshoot()}/>
+        <Settling time={@played.settling_time(from_thousandths(workshop.design.band))}/>
+      </Measures>
     </div>
     <div class="output">
       <tabs.Tabs

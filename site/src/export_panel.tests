@@ -1,8 +1,8 @@
 import json
 import test_tabs { BrowserTab, css, open_tab, role }
 import ./design { Design }
-import ./driving { enter, open_page, path }
-import ./samples { zigzag }
+import ./driving { enter, open_curve, open_page, path }
+import ./samples { one_segment, zigzag }
 
 with test_tabs
 
@@ -59,4 +59,36 @@ test "the busiest curve can be edited and exported at the finest tolerance" {
   copied = copy_code(tab)
   expect copied.contains("linear( 0 0%, ") and copied.contains(", 1 100% );")
   expect tab.texts(css(".summary strong")) == ["{copied.split(',').list().size} stops"]
+}
+
+fn measures(tab: BrowserTab) -> List<Text> { tab.texts(css(".export dd")) }
+
+test "a spring's turns are exported exactly, and so is its overshoot" {
+  tab = open_page()
+  tab.click("Spring")
+  tab.type("Tolerance", "30")
+  copied = copy_code(tab)
+  expect [" 1.3 22%,", " 0.89 43%,", " 1.04 63%,", " 0.985 82%,"].all(stop => copied.contains(stop))
+  expect measures(tab)[..2] == ["30%", "at 176 ms"]
+}
+
+test "the stops have their own settling time, by her band and duration" {
+  tab = open_page()
+  tab.click("Steady")
+  enter(tab, "Speed before", "105")
+  tab.click("Point 1")
+  enter(tab, "Speed after", "145")
+  enter(tab, "Settled within", "10")
+  tab.type("Tolerance", "50")
+  expect tab.is_visible("2 stops") and tab.texts(css(".report dd"))[2] == "707 ms"
+  expect tab.texts(css(".report h2"))[0] == "Measures of the curve"
+  expect measures(tab) == ["None", "peaks at 100%", "720 ms", "to ±10%"]
+  enter(tab, "Duration", "300")
+  expect measures(tab)[2] == "270 ms"
+}
+
+test "an overshoot that the stops leave out isn't reported of them" {
+  tab = open_curve(one_segment(333, 1000, 30, -1000))
+  tab.type("Tolerance", "50")
+  expect tab.texts(css(".report dd"))[0] != "None" and measures(tab)[0] == "None"
 }

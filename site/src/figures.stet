@@ -17,8 +17,11 @@ pub fn small_percent(fraction: F64) -> Text {
   if fraction < 0.0009 { "<0.1%" } else { percent(fraction) }
 }
 
-// Prints a time that's a fraction of the whole duration.
-pub fn milliseconds(time: F64, duration: Int) -> Text { "{short(time * F64(duration), 0)} ms" }
+// Prints a time that's a fraction of the whole duration. Half a millisecond rounds up, even if the
+// time that was solved for came out a hair short.
+pub fn milliseconds(time: F64, duration: Int) -> Text {
+  "{short((time * F64(duration)).round_to(6), 0)} ms"
+}
 
 expect [100.0, 1.5, 0.126, -0.001, -20.0].map(n => short(n, 2))
   == ["100", "1.5", "0.13", "0", "-20"]

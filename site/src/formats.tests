@@ -1,5 +1,4 @@
 import json
-import ./motion { Motion }
 import ./samples { Sample }
 import ./stops { Stop, Tolerance }
 

@@ -18,6 +18,10 @@ pub fn Segment.new(from: Point, to: Point) -> Segment {
   }
 }
 
+fn Segment.straight(from: Spot, to: Spot) -> Segment {
+  Segment { time: Cubic.line(from.time, to.time), progress: Cubic.line(from.progress, to.progress) }
+}
+
 pub fn Segment.spot(self, u: F64) -> Spot { Spot { time: @time.at(u), progress: @progress.at(u) } }
 
 // No handle has zero reach or spans its whole segment, so time's rate is never zero.
@@ -31,6 +35,13 @@ pub type Motion { pub readonly segments: List<Segment> }
 pub fn Motion.new(curve: Curve) -> Motion {
   points = curve.points
   Motion { segments: List.filled_by(points.size - 1, i => Segment(points[i], points[i + 1])) }
+}
+
+// The motion that goes in a straight line from each spot to the next, as a browser plays stops.
+pub fn Motion.straight_through(spots: [Spot]) -> Motion {
+  require spots.size >= 2
+
+  Motion { segments: List.filled_by(spots.size - 1, i => Segment.straight(spots[i], spots[i + 1])) }
 }
 
 // Returns which segment a time is in, and how far along it.

@@ -1,8 +1,8 @@
 // What the page has measured about the motion.
 import ./figures
 import ./jolt_list { JoltList }
+import ./measure { Measure, Measures, Overshoot, Settling, at }
 import ./number_field { NumberField }
-import ./spot { from_thousandths }
 import ./workshop
 
 pub view Report() {
@@ -10,7 +10,7 @@ pub view Report() {
 
   <section class="report card" aria-label="Measures">
     <header>
-      <h2>"Measures"</h2>
+      <h2>"Measures " <span class="hint">"of the curve"</span></h2>
       <NumberField
         label="Duration"
         unit="ms"
@@ -24,37 +24,15 @@ pub view Report() {
         on.enter={workshop.set_band(value)}
       />
     </header>
-    <dl>
-      if workshop.peak is some(peak) {
-        <Measure
-          name="Overshoot"
-          figure={figures.small_percent(peak.progress - 1.0)}
-          detail={at(peak.time)}
-        />
-      } else {
-        <Measure name="Overshoot" figure="None" detail="peaks at 100%"/>
-      }
-      <Measure
-        name="Settles in"
-        figure={figures.milliseconds(workshop.settling_time, workshop.duration)}
-        detail="to ±{figures.percent(from_thousandths(workshop.design.band))}"
-      />
+    <Measures>
+      <Overshoot peak={workshop.peak}/>
+      <Settling time={workshop.settling_time}/>
       <Measure
         name="Top speed"
         figure="{figures.short(@top.speed.abs() * workshop.design.steady_speed(), 0)} %/s"
         detail={at(@top.time)}
       />
-    </dl>
+    </Measures>
     <JoltList/>
   </section>
 }
-
-view Measure(name: Str, figure: Str, detail: Str) {
-  <div>
-    <dt class="hint">{name}</dt>
-    <dd class="figure">{figure}</dd>
-    <dd class="hint">{detail}</dd>
-  </div>
-}
-
-fn at(time: F64) -> Text { "at {figures.milliseconds(time, workshop.duration)}" }

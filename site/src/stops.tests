@@ -1,4 +1,6 @@
 import ./curve { Curve, Handle, Point, max_slope }
+import ./design { Band }
+import ./figures
 import ./presets { Preset }
 import ./samples { Sample, one_segment, scattered, traced, zigzag }
 import ./split
@@ -169,4 +171,39 @@ test "a stop that a later one makes needless is dropped" {
   // The search first stops at 8.5%.
   stops = Stops.following(Preset.spring.curve(), 12)
   expect stops.list.size == 16 and stops.list.all(stop => stop.time != 85_000)
+}
+
+// Works the measures out from the stops' whole numbers.
+fn expect_true_measures(stops: Stops, band: Band) {
+  played = Motion.straight_through(stops.spots())
+  highest = stops.list.map(stop => stop.progress).max() else panic("there are stops")
+  expect (played.overshoot() is none) == (highest == 10_000)
+  expect (played.overshoot()?.progress else 1.0).is_near(F64(highest) / 1e4, 1e-12)
+
+  last_outside = stops.list.find_last_where(stop => (stop.progress - 10_000).abs() > band * 10)
+    else panic("the first stop is outside")
+  (from, to) = (stops.list[last_outside], stops.list[last_outside + 1])
+  edge = if from.progress < 10_000 { 10_000 - band * 10 } else { 10_000 + band * 10 }
+  share = F64(edge - from.progress) / F64(to.progress - from.progress)
+  time = (F64(from.time) + share * F64(to.time - from.time)) / 1e6
+  expect played.settling_time(F64(band) / 1000.0).is_near(time, 1e-9)
+}
+
+test "any stops' measures match their figures" (sample: Sample, tolerance: Tolerance, band: Band) {
+  expect_true_measures(Stops.following(sample.curve(), tolerance), band)
+}
+
+test "a stop on the band's edge hasn't left it" {
+  expect_true_measures(Stops.following(Preset.spring.curve(), 30), each(14, 15, 39, 40, 109, 110))
+}
+
+test "a steady motion and its stops settle at the same printed time" {
+  shape = Preset.steady.curve()
+  (drawn, played) = (Motion(shape), Motion.straight_through(Stops.following(shape, 10).spots()))
+  for band in 1..=200 {
+    times = [drawn, played].map(motion => motion.settling_time(from_thousandths(band)))
+    for duration in 50..=1000 by 25 {
+      expect figures.milliseconds(times[0], duration) == figures.milliseconds(times[1], duration)
+    }
+  }
 }
