@@ -15,6 +15,19 @@ pub table Refusal | message: Str {
 // Returns the new curve, and the index of the point at that time. If one point can't keep the
 // shape, a second comes with it.
 pub fn at_time(curve: Curve, time: Int) -> (Curve, Int) {
+  claim if succeeds { result.0.points[result.1].time == time }
+  claim if succeeds {
+    any end in 1..curve.points.size {
+      only_divides(curve.points, result.0.points, end)
+        and Motion(curve).stays_near(
+          Motion(result.0),
+          0.005,
+          F64(curve.points[end - 1].time) / 1000.0,
+          F64(curve.points[end].time) / 1000.0,
+        )
+    }
+  }
+
   if curve.points.size == max_points { fail Refusal.full }
   index = curve.points.find_where(point => point.time > time - min_gap) else fail Refusal.crowded
   if index == 0 or curve.points[index].time < time + min_gap { fail Refusal.crowded }
@@ -33,6 +46,24 @@ pub fn at_time(curve: Curve, time: Int) -> (Curve, Int) {
   }
 
   fail Refusal.reshapes
+}
+
+// One or two smooth points have come into the segment that ends at `end`, and all else is as it
+// was, but for the reach of that segment's handles. So no jolt is made or changed.
+spec fn only_divides(was: [Point], now: [Point], end: Int) -> Bool {
+  added = now.size - was.size
+  1 <= added <= 2
+    and 0 < end < was.size
+    and (every i in end..end + added { now[i].is_linked })
+    and (every i, point in was {
+      kept = now[if i < end { i } else { i + added }]
+      kept.time == point.time
+        and kept.progress == point.progress
+        and kept.arriving.slope == point.arriving.slope
+        and kept.leaving.slope == point.leaving.slope
+        and (i == end or kept.arriving.reach == point.arriving.reach)
+        and (i == end - 1 or kept.leaving.reach == point.leaving.reach)
+    })
 }
 
 pub fn middle_of_widest_segment(curve: Curve) -> Int {
@@ -55,6 +86,12 @@ fn second_times(from: Point, to: Point, time: Int) -> List<Int> {
 // A short, steep handle's tip moves far when its reach is rounded. The handle that faces it can
 // often make up for that, so this gives it the nearest reach that keeps the shape, if any does.
 fn fit_reach(edit divided: Curve, index: Int, side: Side, original: Curve) {
+  claim divided.points.size == old divided.points.size
+  claim every i, was in old divided.points {
+    now = divided.points[i]
+    if i == index { now.time == was.time and now.is_linked == was.is_linked } else { now == was }
+  }
+
   handle = divided.points[index].handle(side)
   end = if side == :arriving { index } else { index + 1 }
   (from, to) = (divided.points[end - 1].time, divided.points[end].time)
@@ -77,6 +114,10 @@ fn keeps_shape(curve: Curve, divided: Curve, from: Int, to: Int) -> Bool {
 // Puts points at these times in the segment that ends at `index`. That changes the shape wherever a
 // figure has to be rounded or cut short.
 fn cut(curve: Curve, index: Int, times: [Int]) -> Curve {
+  require 1 <= times.size <= 2
+  claim only_divides(curve.points, result.points, index)
+  claim every i, time in times { result.points[index + i].time == time }
+
   parts = divide(curve.points[index - 1], curve.points[index], times)
   points = curve.points[..index - 1] + parts + curve.points[index + 1..]
   Curve.through(points) else panic("each handle was fitted to its segment")

@@ -24,17 +24,28 @@ pub type Stops { pub readonly list: List<Stop> }
 pub fn Stops.following(curve: Curve, tolerance: Tolerance) -> Stops {
   claim stays_within(Motion(curve), result.list, tolerance)
   claim has_no_spare_stop(curve, Motion(curve), result.list, tolerance)
-  claim every point in curve.points {
-    if is_corner_or_still(point) {
-      any stop in result.list { is_exactly_on(stop, point) }
-    }
-  }
+  claim every point in curve.points { is_kept(point, result.list) }
 
   motion = Motion(curve)
   var list: List<Stop> = [first_stop]
-  for point in curve.points[1..] {
+  for index in 1..curve.points.size {
+    invariant list.size >= 1 and list[0] == first_stop
+    invariant list[list.size - 1].time <= curve.points[index - 1].time * 1000
+    invariant if is_corner_or_still(curve.points[index - 1]) {
+      is_exactly_on(list[list.size - 1], curve.points[index - 1])
+    }
+
+    invariant every i in 1..list.size { list[i - 1].time < list[i].time }
+    invariant stays_within(motion, list, tolerance)
+    invariant has_to_be_there(curve, list[list.size - 1])
+    invariant has_no_spare_stop(curve, motion, list, tolerance)
+    invariant every point in curve.points[..index] { is_kept(point, list) }
+
+    point = curve.points[index]
     if point.arriving.slope == point.leaving.slope and point.leaving.slope != 0 { continue }
-    list.extend(stretch(motion, list[list.size - 1], stop_on(point), tolerance)[1..])
+    more = stretch(motion, list[list.size - 1], stop_on(point), tolerance)
+    proof joining_spares_none(curve, motion, list, more, tolerance)
+    list.extend(more[1..])
   }
 
   Stops { list }
@@ -68,6 +79,10 @@ fn stretch(motion: Motion, from: Stop, to: Stop, tolerance: Tolerance) -> List<S
   list
 }
 
+spec fn is_kept(point: Point, list: [Stop]) -> Bool {
+  not is_corner_or_still(point) or (any stop in list { is_exactly_on(stop, point) })
+}
+
 spec fn is_corner_or_still(point: Point) -> Bool {
   (before, after) = (point.arriving.slope, point.leaving.slope)
   before != after or (before == 0 and after == 0)
@@ -96,12 +111,27 @@ spec fn has_no_spare_stop(
   tolerance: Tolerance,
 ) -> Bool {
   every i in 2..list.size {
-    if is_within(motion, list[i - 2], list[i], tolerance) {
-      any point in curve.points {
-        is_corner_or_still(point) and is_exactly_on(list[i - 1], point)
-      }
-    }
+    not is_within(motion, list[i - 2], list[i], tolerance) or has_to_be_there(curve, list[i - 1])
   }
+}
+
+spec fn has_to_be_there(curve: Curve, stop: Stop) -> Bool {
+  opaque
+  any point in curve.points { is_corner_or_still(point) and is_exactly_on(stop, point) }
+}
+
+// Where two lists meet at a stop that has to be there, joining them makes no stop spare.
+proof fn joining_spares_none(
+  curve: Curve,
+  motion: Motion,
+  list: [Stop],
+  more: [Stop],
+  tolerance: Tolerance,
+) {
+  require list.size >= 1 and more.size >= 2 and more[0] == list[list.size - 1]
+  require has_to_be_there(curve, more[0]) and needs_every_stop(motion, more, tolerance)
+  require has_no_spare_stop(curve, motion, list, tolerance)
+  claim has_no_spare_stop(curve, motion, list + more[1..], tolerance)
 }
 
 spec fn is_within(motion: Motion, from: Stop, to: Stop, tolerance: Tolerance) -> Bool {
