@@ -42,21 +42,26 @@ The generated curves that the tests use have from 2 to 24 points, and reach ever
 
 **Every corner, and every point where the motion is still, is among the stops, exactly.** Those are the points whose two speeds differ at all, or are both zero. That's so in every format and at every tolerance, whatever the jolt limit and the duration.
 
+- Proved: the list has a stop with exactly the time and the progress of each such point (stops.stet).
+- Only tested: writing that list as code. A peak between two points isn't a point, so it's only kept to within the tolerance.
+
 **The list of stops is short,** but may not be the shortest. Any other stop is left out if the tolerance can be kept without it.
 
-- Proved: by that same measurement, no one stop could be left out (stops.stet).
-- Only tested: how it compares with the fewest lines that a search of the slow model's samples finds. A generated curve may have a third more and three besides, and a fixed set of 30 curves may have 8% more in all.
+- Proved: by that same measurement, no one stop could be left out, other than a corner or a still point (stops.stet).
+- Only tested: how it compares with the fewest lines that a search of the slow model's samples finds, with those points kept. A generated curve may have a third more and three besides, and a fixed set of 30 curves may have 8% more in all.
 
 **Adding a point never moves the curve by more than 0.5%** at any moment. Where one point can't keep the shape, a second comes with it, and a message says so. Yours is at the time that you chose and is selected, one Undo removes both, and neither makes or changes a jolt. If that isn't enough, or would pass 24 points, nothing changes, and the page says "A point there would change the curve's shape."
 
-- Checked on every call: the page measures the new curve against the old one (split.stet).
-- Only tested: that the measurement agrees with the slow model, the rest of the rule, and that every preset and `cubic-bezier(0.87, 0, 0.13, 1)` accept a point at every whole percent that isn't too close to another.
+- Checked on every call: the page measures the divided segment against the old one, and it's proved that no curve is returned which fails that measurement (split.stet).
+- Proved: your point is at your time, the one or two new points are kept smooth, no old point moves or changes its speeds, and no other segment changes (split.stet).
+- Only tested: that the measurement ends and agrees with the slow model; the messages, the selection and Undo; and that points get accepted. Every preset and `cubic-bezier(0.87, 0, 0.13, 1)` take one at every whole percent that isn't too close to another.
+- The page tries every length for a lone point's handles, and then every time in the segment for a second point. It doesn't try every mix of handles, so on a nearly upright curve it may bring a second point, or refuse, where some other mix would have done.
 
 It's also proved that moving, smoothing or removing a point, or setting a handle, moves no other point and changes no other join's speeds, and that setting one handle of a corner leaves the other alone (curve.stet). Turning a drag into a handle's figures is only tested.
 
 A design from a link or from the browser's storage is checked against the rules as it's read, and refused if it breaks one. A refused link says so, and after a refused saved design, the page opens on Panel and says that it has started afresh. Links are tested on both sides of the limits.
 
-The rest is only tested. The overshoot, the settling time, the top speed and the speed graph's readings are compared with the slow model. Page tests cover that a point or a handle follows the pointer, that Escape or the window's loss of focus abandons a drag, that a drag finishes an entry in a field, that a touch on a phone takes the knob that it's on, that the keyboard reaches every point's figures, and undo, saving and links. The design is saved in an area that outlasts a crash of the browser, though a real crash was only tried by hand.
+The rest is only tested. The overshoot, the settling time, the top speed and the speed graph's readings are compared with the slow model, and the stops' own measures with sums on their figures. Page tests cover that a point or a handle follows the pointer, that Escape or the window's loss of focus abandons a drag, that a drag finishes an entry in a field, that a touch on a phone takes the knob that it's on, that the keyboard reaches every point's figures, that a preset asks first, and undo, saving and links. The design is saved in an area that outlasts a crash of the browser, though a real crash was only tried by hand.
 
 ## What was decided
 
