@@ -16,6 +16,22 @@ Shape an animation's timing from joined curve segments, watch its speed, and exp
 
 Your design is kept in the browser, and **Copy link** puts all of it in a link.
 
+## Importing
+
+**Import** opens a box for pasted text, and replaces your curve with the one easing in it. The text may be a whole declaration or this page's CSS export, in either letter case. Comments, and parts of longer names, don't count. One Undo reverses the whole import.
+
+| Easing | The curve that you get |
+|-|-|
+| `linear`, `ease`, `ease-in`, `ease-out`, `ease-in-out` or `cubic-bezier(…)` | It starts and finishes at the easing's true speeds, or the nearest allowed, and any inner point is smooth. Keywords give two points, as do figures of up to two decimals with x from 0.05 to 0.95 and y from -1 to 2. |
+| `linear(…)`, of up to 500 stops | With **Smooth it** on, it has few points, and every inner one is smooth. With it off, it has straight segments, through exactly the inner stops if they can all be points. |
+| `spring(mass, stiffness, damping)` | It has no jolt. Each turn more than 1% from the target is a still point, at the nearest allowed time and progress. |
+
+A spring sets Duration to the first whole millisecond from which it stays within 0.1% of its target, and is refused if that's out of range. Otherwise the text's first time in `ms` or `s` sets Duration, to the nearest allowed. Your other settings stay.
+
+The curve keeps all the usual limits, and is within 1% of the easing at every moment. If the page finds no such curve, it refuses. It also refuses `steps(…)`, an invalid easing, and text with none or several. A refusal gives its reason, keeps your text, and changes nothing.
+
+The easing itself then stays as the **original**: a dashed line on the Progress graph, and a faint box in the Slide sample, with your curve's widest gap from it. It stretches with Duration, outlasts edits and presets, and is saved and shared with the design. Another import replaces it, and **Forget original** removes it, which Undo reverses. It never changes your curve's measures, jolts or exported code.
+
 ## The rules
 
 The generated curves that the tests use have from 2 to 24 points, and reach every limit. The slow model that they're compared with shares no code with the page's geometry (samples.tests).
@@ -67,6 +83,7 @@ The rest is only tested. The overshoot, the settling time, the top speed and the
 
 - The start and the finish are joins too, with rest on their other side. So an abrupt start or stop is a jolt.
 - Speed is in percent of the way per second, so a shorter duration makes a jolt harder. The limit is a whole number, and a jump is rounded up when it's shown.
+- Duration is in milliseconds, and can also be typed as `300ms` or `0.3s`.
 - The tolerance, from 0.1% to 5%, is a difference in progress at the same moment.
 - A motion has settled once it stays within a band around 100%, which starts at ±2%.
 - The Measures card describes the curve. The Export card gives the overshoot and the settling time of the stops as a browser would play them, with the same band, duration and rounding.
