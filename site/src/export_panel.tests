@@ -92,3 +92,13 @@ test "an overshoot that the stops leave out isn't reported of them" {
   tab.type("Tolerance", "50")
   expect tab.texts(css(".report dd"))[0] != "None" and measures(tab)[0] == "None"
 }
+
+test "the stops' two measures share the card's width, so their words don't run together" {
+  tab = open_page()
+  tab.resize(each(340, 870, 1400), 800)
+  tab.click("Ease")
+  expect tab.texts(css(".export dd.hint")) == ["peaks at 100%", "to ±2%"]
+
+  // The first of those takes about 85 pixels.
+  expect tab.bounding_box(css(".export dl > :first-child")).width >= 120.0
+}

@@ -52,8 +52,10 @@ view Fields() {
     disabled={@is_pinned}
     on.enter={move_to(@point.time, to_thousandths(value / 100.0))}
   />
-  <SpeedField label="Speed before" side={:arriving}/>
-  <SpeedField label="Speed after" side={:leaving}/>
+  <div class="speeds">
+    <SpeedField label="Speed before" side={:arriving}/>
+    <SpeedField label="Speed after" side={:leaving}/>
+  </div>
   <label class="linking">
     "Keep smooth"
     <input

@@ -110,3 +110,15 @@ test "the keyboard brings up the tip that explains Keep smooth" {
   wait(1s)
   expect tab.is_visible("Both handles turn together")
 }
+
+test "a speed is shown whole, even the fastest that there can be" {
+  tab = open_page()
+  tab.resize(each(340, 1400), 800)
+  for (duration, speed) in [("800", "-12500"), ("50", "-200000")] {
+    enter(tab, "Duration", duration)
+    enter(tab, "Speed after", speed)
+    for field in ["Speed before", "Speed after"] {
+      expect tab.value(field) == speed and not tab.overflows_horizontally(field)
+    }
+  }
+}
