@@ -1,4 +1,5 @@
 // What the page has measured about the motion.
+import ./duration_field { DurationField }
 import ./figures
 import ./jolt_list { JoltList }
 import ./measure { Measure, Measures, Overshoot, Settling, at }
@@ -11,12 +12,7 @@ pub view Report() {
   <section class="report card" aria-label="Measures">
     <header>
       <h2>"Measures " <span class="hint">"of the curve"</span></h2>
-      <NumberField
-        label="Duration"
-        unit="ms"
-        number={F64(workshop.duration)}
-        on.enter={workshop.set_duration(value)}
-      />
+      <DurationField/>
       <NumberField
         label="Settled within"
         unit="%"

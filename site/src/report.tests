@@ -1,5 +1,5 @@
-import test_tabs { BrowserTab, css, open_tab }
-import ./driving { enter, path, place }
+import test_tabs { BrowserTab, css, open_blank_tab, open_tab }
+import ./driving { enter, open_page, path, place }
 
 with test_tabs
 
@@ -37,4 +37,41 @@ test "the top speed counts a move backward" {
   tab.click("Point 3")
   enter(tab, "Speed before", "-2000")
   expect measures(tab)[4..] == ["2000 %/s", "at 544 ms"]
+}
+
+test "Duration takes a time with its unit, and then shows it in milliseconds" {
+  tab = open_page()
+  entries = [
+    ("300ms", "300"), ("0.3s", "300"), (" 1.5 S ", "1500"), ("0.3s", "300"), ("450 ms", "450"),
+    ("11s", "10000"), (".01s", "50"), ("700", "700"),
+  ]
+
+  for (typed, shown) in entries {
+    enter(tab, "Duration", typed)
+    expect tab.value("Duration") == shown and tab.texts(css(".editor .moment"))[4] == "{shown} ms"
+  }
+
+  // Leaving the field finishes an entry too.
+  tab.type("Duration", "2s")
+  tab.focus("Time")
+  expect tab.value("Duration") == "2000" and not tab.is_visible(invalid)
+  tab.click("Undo")
+  expect tab.value("Duration") == "700"
+}
+
+const invalid = "Duration: This isn't valid."
+
+test "Duration turns down anything else" {
+  tab = open_page()
+  enter(tab, "Duration", each("soon", "3em", "1s 2s"))
+  tab.focus("Time")
+  expect tab.value("Duration") == "800" and tab.is_visible(invalid) and tab.is_disabled("Undo")
+}
+
+test "Duration still reads a bare number as her language writes it" {
+  tab = open_blank_tab()
+  tab.set_language("de")
+  tab.visit("/")
+  enter(tab, "Duration", "300,6")
+  expect tab.value("Duration") == "301"
 }

@@ -1,0 +1,23 @@
+test "text is cut into names, calls, numbers and marks, in lower case" {
+  expect of("--A:Linear(-.5e1 25%,+2)\u{a0}0.3S") == [
+    :name("--a"), :mark(':'), :call("linear"), :number(-5.0, ""), :number(25.0, "%"), :mark(','),
+    :number(2.0, ""), :mark(')'), :number(0.3, "s"),
+  ]
+}
+
+test "a comment is left out, but still parts what's on its two sides" {
+  text = each("a/* c */b", "a/**/b", "a/*/ c */b", "a // c\nb", "a b /* c", "a b // c")
+  expect of(text) == [:name("a"), :name("b")]
+  expect of("url(https://a) b").last() == :name("b")
+}
+
+test "a longer name is one token" {
+  name = each("--ease", ".ease", "$ease", "@ease", "#ease", "ease_2", "easeé", "a.ease", "in-2s")
+  expect of(name) == [:name(name)]
+}
+
+test "only a number of milliseconds or seconds is a time" {
+  expect of("300ms .3s 1e3ms -1s 0.5005s 300 3em 3sec 3%").filter_map(it => it.milliseconds())
+    == [300.0, 300.0, 1000.0, -1000.0, 500.5]
+  expect of("1e999s")[0].milliseconds() == F64.infinity()
+}
