@@ -46,7 +46,7 @@ pub fn Motion.straight_through(spots: [Spot]) -> Motion {
 
 // Returns which segment a time is in, and how far along it.
 pub fn Motion.locate(self, time: F64) -> (Int, F64) {
-  index = @segments[1..].count(segment => segment.time.at(0.0) <= time)
+  index = @segments[1..].partition_point(segment => segment.time.at(0.0) <= time)
   (index, @segments[index].time.solve(time))
 }
 
@@ -141,4 +141,37 @@ pub fn Motion.stays_near(self, other: Motion, limit: F64, from: F64, to: F64) ->
   @stays_near(other, limit, from, middle) and @stays_near(other, limit, middle, to)
 }
 
-fn Motion.spot_at(self, time: F64) -> Spot { Spot { time, progress: @progress_at(time) } }
+// Returns the most that a curve's motion differs from another at any one time, to a millionth.
+// Unlike a curve, the other may jump or stand upright.
+pub fn Motion.widest_gap(self, other: Motion) -> F64 { @gap_beyond(0.0, other, 1e-6) }
+
+// Whether that gap is within a limit. A gap of exactly the limit is.
+pub fn Motion.follows(self, other: Motion, limit: F64) -> Bool {
+  @gap_beyond(limit, other, rounding_allowance) <= limit + rounding_allowance
+}
+
+// Returns the widest gap, or `least` if that's more. Over any stretch, the gap is the other's gap
+// from this one's chord, give or take what this one strays from that chord. A stretch is halved for
+// as long as it might hide a wider gap than has been found.
+fn Motion.gap_beyond(self, least: F64, other: Motion, precision: F64) -> F64 {
+  // A point's time is in thousandths, and a hair's error could put it across a jump.
+  ends = [@segments[0].spot(0.0), @segments[@segments.size - 1].spot(1.0)].map(spot => Spot {
+    ..spot,
+    time: spot.time.round_to(3),
+  })
+
+  var widest = least, stretches = Deque.of([(ends[0], ends[1])])
+  while stretches.pop_front() is some((from, to)) {
+    (apart, bend) = (other.gap_from_line(from, to), @gap_from_line(from, to))
+    widest = max(widest, apart - bend)
+    if apart + bend > widest + precision {
+      middle = @spot_at((from.time + to.time) / 2.0)
+      stretches.push_back((from, middle))
+      stretches.push_back((middle, to))
+    }
+  }
+
+  widest
+}
+
+pub fn Motion.spot_at(self, time: F64) -> Spot { Spot { time, progress: @progress_at(time) } }

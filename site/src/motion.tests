@@ -178,3 +178,33 @@ test "how near two motions stay matches a slow model" (sample: Sample, seed: u32
   expect motion.stays_near(other, widest * 1.01 + 1e-4, 0.0, 1.0)
   expect not motion.stays_near(other, widest - 1e-7, 0.0, 1.0)
 }
+
+// Each curve's own steps are closest where it's steepest, so both are traced.
+test "the widest gap between any two curves matches a slow model" (one: Sample, another: Sample) {
+  (motion, other) = (Motion(one.curve()), Motion(another.curve()))
+  gaps = traced(one.curve(), 200).map(spot => (other.progress_at(spot.0) - spot.1).abs())
+    + traced(another.curve(), 200).map(spot => (motion.progress_at(spot.0) - spot.1).abs())
+  widest = gaps.max() else panic("there are spots")
+  expect widest - 2e-6 <= motion.widest_gap(other) <= widest * 1.01 + 1e-4
+  expect motion.follows(other, widest * 1.01 + 1e-4) and not motion.follows(other, widest - 1e-7)
+}
+
+fn lines(pairs: [(F64, F64)]) -> Motion {
+  Motion.straight_through(pairs.map(((time, progress)) => Spot { time, progress }))
+}
+
+test "a gap counts both sides of a jump, and a spike however brief" {
+  steady = Motion(Preset.steady.curve())
+  (time, width) = (each(0.123, 0.5), each(0.0, 1e-9))
+  (before, after) = each((0.07, 0.0), (0.0, -0.07))
+  other = lines([
+    (0.0, 0.0), (time - 1e-9, time), (time, time + before), (time + width, time + after),
+    (time + 2e-9, time), (1.0, 1.0),
+  ])
+  expect steady.widest_gap(other).is_near(0.07, 1e-6)
+  expect steady.follows(other, 0.070001) and not steady.follows(other, 0.069999)
+}
+
+test "a gap of exactly the limit is within it" {
+  expect Motion(Preset.steady.curve()).follows(lines([(0.0, 0.0), (1.0, 0.99)]), 0.01)
+}
