@@ -10,6 +10,13 @@ pub fn Cubic.bezier(first: F64, second: F64, third: F64, last: F64) -> Cubic {
   }
 }
 
+// The cubic that has these values at even steps.
+pub fn Cubic.through(first: F64, second: F64, third: F64, last: F64) -> Cubic {
+  leaving = (-5.0 * first + 18.0 * second - 9.0 * third + 2.0 * last) / 6.0
+  arriving = (-5.0 * last + 18.0 * third - 9.0 * second + 2.0 * first) / 6.0
+  Cubic.bezier(first, leaving, arriving, last)
+}
+
 pub fn Cubic.line(first: F64, last: F64) -> Cubic {
   Cubic { constant: first, linear: last - first, square: 0.0, cube: 0.0 }
 }

@@ -44,6 +44,25 @@ pub fn Motion.straight_through(spots: [Spot]) -> Motion {
   Motion { segments: List.filled_by(spots.size - 1, i => Segment.straight(spots[i], spots[i + 1])) }
 }
 
+// The motion that a smooth formula gives, to well within a millionth.
+pub fn Motion.tracing(progress_at: fn(F64) -> F64) -> Motion {
+  var segments = List<Segment>(), from = 0.0, width = 1.0
+  loop {
+    time = Cubic.line(from, min(from + width, 1.0))
+    heights = [0.0, 1.0, 2.0, 3.0].map(thirds => progress_at(time.at(thirds / 3.0)))
+    progress = Cubic.through(heights[0], heights[1], heights[2], heights[3])
+    if [0.125, 0.5, 0.875].any(u => (progress.at(u) - progress_at(time.at(u))).abs() > 1e-7) {
+      width /= 2.0
+      continue
+    }
+
+    segments.push(Segment { time, progress })
+    from += width
+    width *= 2.0
+    if from >= 1.0 { return Motion { segments } }
+  }
+}
+
 // Returns which segment a time is in, and how far along it.
 pub fn Motion.locate(self, time: F64) -> (Int, F64) {
   index = @segments[1..].partition_point(segment => segment.time.at(0.0) <= time)

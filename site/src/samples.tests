@@ -151,3 +151,25 @@ fn blend(values: [Int], share: F64) -> F64 {
   if values.size == 1 { return F64(values[0]) }
   (1.0 - share) * blend(values[..values.size - 1], share) + share * blend(values[1..], share)
 }
+
+// Returns a spring's progress at each millisecond, by small steps of Newton's law.
+pub fn released(mass: F64, stiffness: F64, damping: F64, milliseconds: Int) -> List<F64> {
+  step = 1e-5
+  var places: List<F64> = [0.0], place = 0.0, speed = 0.0
+  for _ in 0..milliseconds {
+    for _ in 0..100 {
+      halfway_place = place + speed * step / 2.0
+      halfway_speed = speed + (stiffness * (1.0 - place) - damping * speed) / mass * step / 2.0
+      place += halfway_speed * step
+      speed += (stiffness * (1.0 - halfway_place) - damping * halfway_speed) / mass * step
+    }
+
+    places.push(place)
+  }
+
+  places
+}
+
+// With a mass of 1, every spring in these ranges has to be imported.
+pub type Stiffness = Int where 50 <= it <= 1000
+pub type Damping = Int where 10 <= it <= 50
