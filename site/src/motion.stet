@@ -162,17 +162,20 @@ pub fn Motion.stays_near(self, other: Motion, limit: F64, from: F64, to: F64) ->
 
 // Returns the most that a curve's motion differs from another at any one time, to a millionth.
 // Unlike a curve, the other may jump or stand upright.
-pub fn Motion.widest_gap(self, other: Motion) -> F64 { @gap_beyond(0.0, other, 1e-6) }
+pub fn Motion.widest_gap(self, other: Motion) -> F64 {
+  @gap_within(other, 0.0, F64.infinity(), 1e-6)
+}
 
 // Whether that gap is within a limit. A gap of exactly the limit is.
 pub fn Motion.follows(self, other: Motion, limit: F64) -> Bool {
-  @gap_beyond(limit, other, rounding_allowance) <= limit + rounding_allowance
+  most = limit + rounding_allowance
+  @gap_within(other, limit, most, rounding_allowance) <= most
 }
 
-// Returns the widest gap, or `least` if that's more. Over any stretch, the gap is the other's gap
-// from this one's chord, give or take what this one strays from that chord. A stretch is halved for
-// as long as it might hide a wider gap than has been found.
-fn Motion.gap_beyond(self, least: F64, other: Motion, precision: F64) -> F64 {
+// Finds the widest gap, though outside `least` and `most` it only finds on which side that is.
+// Over any stretch, the gap is the other's gap from this one's chord, give or take what this one
+// strays from that chord. A stretch is halved for as long as it might hide a wider gap.
+fn Motion.gap_within(self, other: Motion, least: F64, most: F64, precision: F64) -> F64 {
   // A point's time is in thousandths, and a hair's error could put it across a jump.
   ends = [@segments[0].spot(0.0), @segments[@segments.size - 1].spot(1.0)].map(spot => Spot {
     ..spot,
@@ -180,7 +183,7 @@ fn Motion.gap_beyond(self, least: F64, other: Motion, precision: F64) -> F64 {
   })
 
   var widest = least, stretches = Deque.of([(ends[0], ends[1])])
-  while stretches.pop_front() is some((from, to)) {
+  while widest <= most and stretches.pop_front() is some((from, to)) {
     (apart, bend) = (other.gap_from_line(from, to), @gap_from_line(from, to))
     widest = max(widest, apart - bend)
     if apart + bend > widest + precision {

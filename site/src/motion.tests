@@ -182,11 +182,11 @@ test "how near two motions stay matches a slow model" (sample: Sample, seed: u32
 // Each curve's own steps are closest where it's steepest, so both are traced.
 test "the widest gap between any two curves matches a slow model" (one: Sample, another: Sample) {
   (motion, other) = (Motion(one.curve()), Motion(another.curve()))
-  gaps = traced(one.curve(), 200).map(spot => (other.progress_at(spot.0) - spot.1).abs())
-    + traced(another.curve(), 200).map(spot => (motion.progress_at(spot.0) - spot.1).abs())
+  gaps = traced(one.curve(), 1000).map(spot => (other.progress_at(spot.0) - spot.1).abs())
+    + traced(another.curve(), 1000).map(spot => (motion.progress_at(spot.0) - spot.1).abs())
   widest = gaps.max() else panic("there are spots")
-  expect widest - 2e-6 <= motion.widest_gap(other) <= widest * 1.01 + 1e-4
-  expect motion.follows(other, widest * 1.01 + 1e-4) and not motion.follows(other, widest - 1e-7)
+  expect widest - 2e-6 <= motion.widest_gap(other) <= widest * 1.001 + 1e-5
+  expect motion.follows(other, widest * 1.001 + 1e-5) and not motion.follows(other, widest - 1e-7)
 }
 
 fn lines(pairs: [(F64, F64)]) -> Motion {
