@@ -37,6 +37,8 @@ pub fn Motion.new(curve: Curve) -> Motion {
   Motion { segments: List.filled_by(points.size - 1, i => Segment(points[i], points[i + 1])) }
 }
 
+pub fn Motion.along(segment: Segment) -> Motion { Motion { segments: [segment] } }
+
 // The motion that goes in a straight line from each spot to the next, as a browser plays stops.
 pub fn Motion.straight_through(spots: [Spot]) -> Motion {
   require spots.size >= 2

@@ -1,0 +1,161 @@
+// Finds the one easing in some text.
+import ./easing { Bezier, Corners, Easing, Fraction, Height, ShortSpring, max_stops }
+import ./joins { max_duration, min_duration }
+import ./refusal { Refusal }
+import ./spot { Spot }
+import ./spring { Positive, Spring }
+import ./tokens { Token }
+
+// Fails with a Refusal.
+pub fn easing_in(text: [Token]) -> Easing {
+  at = text.find_where(begins_easing) else fail Refusal.no_easing
+  if text.count(begins_easing) > 1 { fail Refusal.several }
+  rest = text[at + 1..]
+  match text[at] {
+    :call("cubic-bezier") => :bezier(bezier(rest) else fail Refusal.bad_bezier)
+    :call("linear") => :lines(corners(stops(rest)) else fail Refusal.no_curve)
+    :call("spring") => :spring(short_enough(spring(rest) else fail Refusal.bad_spring))
+    // With a space before its bracket, a list of stops would pass for the keyword.
+    :name("linear") if rest.first() == :mark('(') => fail Refusal.bad_stops
+    :name(name) => :bezier(keyword(name) else fail Refusal.steps)
+    else => fail Refusal.steps
+  }
+}
+
+fn begins_easing(token: Token) -> Bool {
+  match token {
+    :call("cubic-bezier" | "linear" | "spring" | "steps") | :name("step-start" | "step-end") => true
+    :name(name) => keyword(name) is not none
+    else => false
+  }
+}
+
+table keyword(name: Str) -> Bezier? {
+  "linear"      => Bezier { x1: 1.0 / 3.0, y1: 1.0 / 3.0, x2: 2.0 / 3.0, y2: 2.0 / 3.0 }
+  "ease"        => Bezier { x1: 0.25, y1: 0.1, x2: 0.25, y2: 1.0 }
+  "ease-in"     => Bezier { x1: 0.42, y1: 0.0, x2: 1.0, y2: 1.0 }
+  "ease-out"    => Bezier { x1: 0.0, y1: 0.0, x2: 0.58, y2: 1.0 }
+  "ease-in-out" => Bezier { x1: 0.42, y1: 0.0, x2: 0.58, y2: 1.0 }
+  else          => none
+}
+
+// Returns what's between the commas, up to the closing bracket.
+fn arguments(rest: [Token]) -> List<List<Token>>? {
+  var found: List<List<Token>> = [[]]
+  for token in rest[..try rest.find(:mark(')'))] {
+    if token == :mark(',') { found.push([]) } else { found[found.size - 1].push(token) }
+  }
+
+  found
+}
+
+fn numbers(rest: [Token]) -> List<F64>? {
+  var found = List<F64>()
+  for argument in try arguments(rest) {
+    [:number(amount, "")] = argument else return none
+    found.push(amount)
+  }
+
+  found
+}
+
+fn bezier(rest: [Token]) -> Bezier? {
+  [x1, y1, x2, y2] = try numbers(rest) else return none
+  Bezier {
+    x1: try Fraction.of(x1),
+    x2: try Fraction.of(x2),
+    y1: Height.of(y1) else fail Refusal.no_curve,
+    y2: Height.of(y2) else fail Refusal.no_curve,
+  }
+}
+
+fn spring(rest: [Token]) -> Spring? {
+  [mass, stiffness, damping] = try numbers(rest) else return none
+  Spring {
+    mass: try Positive.of(mass),
+    stiffness: try Positive.of(stiffness),
+    damping: try Positive.of(damping),
+  }
+}
+
+fn short_enough(found: Spring) -> ShortSpring {
+  length = found.milliseconds()
+  if not F64(min_duration) <= length <= F64(max_duration) { fail Refusal.spring_takes(length) }
+  ShortSpring.of(found) else fail Refusal.too_many_turns
+}
+
+// Gives each stop its time, by CSS's rules. One with two percentages is two stops, one that would
+// go back in time waits, and those with none are spread evenly.
+fn stops(rest: [Token]) -> List<Spot> {
+  written = arguments(rest) else fail Refusal.bad_stops
+  if written.size < 2 { fail Refusal.bad_stops }
+  if written.size > max_stops { fail Refusal.too_many_stops }
+  var spots = List<Spot>(), untimed = List<F64>(), latest = -F64.infinity()
+  for index, argument in written {
+    (progress, percents) = stop(argument) else fail Refusal.bad_stops
+    if not percents.all(percent => percent.is_finite()) { fail Refusal.bad_stops }
+    var times = percents.map(percent => percent / 100.0)
+    if times.is_empty() {
+      if index == 0 {
+        times = [0.0]
+      } else if index == written.size - 1 {
+        times = [1.0]
+      } else {
+        untimed.push(progress)
+      }
+    }
+
+    for wanted in times {
+      time = max(wanted, latest)
+      for i, height in untimed {
+        share = F64(i + 1) / F64(untimed.size + 1)
+        spots.push(Spot { time: latest + (time - latest) * share, progress: height })
+      }
+
+      untimed.clear()
+      spots.push(Spot { time, progress })
+      latest = time
+    }
+  }
+
+  spots
+}
+
+// A stop's number comes before its percentages or after them.
+fn stop(argument: [Token]) -> (F64, List<F64>)? {
+  match argument {
+    [:number(progress, "")] => (progress, [])
+    [:number(progress, ""), :number(at, "%")] | [:number(at, "%"), :number(progress, "")] =>
+      (progress, [at])
+    [:number(progress, ""), :number(from, "%"), :number(to, "%")] => (progress, [from, to])
+    [:number(from, "%"), :number(to, "%"), :number(progress, "")] => (progress, [from, to])
+    else => none
+  }
+}
+
+// Keeps just what's played, which leaves out the middle one of three stops at the same time.
+fn corners(spots: [Spot]) -> Corners? {
+  var played: List<Spot> = [spot_at(spots, 0.0)]
+  for i, spot in spots {
+    is_passed_over = 0 < i < spots.size - 1 and spots[i - 1].time == spots[i + 1].time
+    if 0.0 < spot.time <= 1.0 and not is_passed_over { played.push(spot) }
+  }
+
+  played.push(spot_at(spots, 1.0))
+  var kept = List<(Fraction, Height)>()
+  for spot in played {
+    corner = (try Fraction.of(spot.time), try Height.of(spot.progress))
+    if kept.last() != corner { kept.push(corner) }
+  }
+
+  Corners.of(kept)
+}
+
+// CSS carries the first line and the last on beyond their stops.
+fn spot_at(spots: [Spot], time: F64) -> Spot {
+  passed = spots[1..spots.size - 1].count(spot => spot.time <= time)
+  (from, to) = (spots[passed], spots[passed + 1])
+  base = if time < to.time { from } else { to }
+  if from.time == to.time or base.time == time { return Spot { ..base, time } }
+  Spot { time, progress: base.progress + (time - base.time) * from.slope_to(to) }
+}

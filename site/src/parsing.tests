@@ -1,0 +1,121 @@
+import json
+import ./figures { short }
+
+fn parsed(text: Str) -> Easing { easing_in(tokens.of(text)) }
+
+test "the easing is found in a declaration, whatever its case, comments and longer names" {
+  text = each(
+    "--ease-in: CUBIC-BEZIER(.34, 1.56, .64, 1); /* was ease 2s */",
+    ".ease \{ animation: spring 1s cubic-bezier( 34e-2,/* x */+1.56 ,0.64,1.0 ) }",
+    "background: linear-gradient(red, blue); $ease: var(--ease, cubic-bezier(.34,1.56,.64,1))",
+    `easing: "cubic-bezier(.34, 1.56, .64, 1)", // not steps(4)`,
+  )
+  expect parsed(text) == :bezier(Bezier { x1: 0.34, y1: 1.56, x2: 0.64, y2: 1.0 })
+}
+
+test "the keywords are CSS's" {
+  names = ["linear", "ease", "ease-in", "ease-out", "ease-in-out"]
+  expect names.map(name => short(parsed(name).motion().progress_at(0.25), 4))
+    == ["0.25", "0.4085", "0.0935", "0.3781", "0.1292"]
+}
+
+fn end_speeds(figures: Str) -> (F64, F64) {
+  :bezier(found) = parsed("cubic-bezier({figures})") else panic("it's a Bézier")
+  found.end_speeds()
+}
+
+test "a Bézier has its true speeds, even where a handle has no length" {
+  upright = F64.infinity()
+  expect end_speeds("0.25, -1, 0.5, 2") == (-4.0, -2.0)
+  expect end_speeds("0, 0, 0.5, 1") == (2.0, 0.0) and end_speeds("0.5, 0, 1, 1") == (0.0, 2.0)
+  expect end_speeds(each("0, 0, 0, 0", "0, 0, 1, 1", "1, 1, 1, 1")) == (1.0, 1.0)
+  expect end_speeds("0, 0, 0, 1") == (upright, 0.0)
+  expect end_speeds("-0, 1, 1, 2") == (upright, -upright)
+}
+
+// Writes out every stop with its time.
+fn timed(list: Str) -> Text {
+  :lines(found) = parsed("linear({list})") else panic("it has lines")
+  found.map(((time, progress)) => "{short(progress, 4)} {short(time * 100.0, 4)}%").join(", ")
+}
+
+test timed {
+  "0, 0.2, 0.8 60%, 0.996"     => "0 0%, 0.2 30%, 0.8 60%, 0.996 100%"
+  "0, 0.1 10%, 0.2, 0.3, 1"    => "0 0%, 0.1 10%, 0.2 40%, 0.3 70%, 1 100%"
+  "0, 0.25 25% 75%, 1"         => "0 0%, 0.25 25%, 0.25 75%, 1 100%"
+  "0% 0, 25% 75% 0.25, 0.5, 1" => "0 0%, 0.25 25%, 0.25 75%, 0.5 87.5%, 1 100%"
+  "0, 0.25 75% 25%, 1"         => "0 0%, 0.25 75%, 1 100%"
+  "0, 0.3 60%, 9, 0.7 40%, 1"  => "0 0%, 0.3 60%, 0.7 60%, 1 100%"
+  "0 0% 20%, 1 80% 100%"       => "0 0%, 0 20%, 1 80%, 1 100%"
+  "0.2 20%, 0.8 80%"           => "0 0%, 0.2 20%, 0.8 80%, 1 100%"
+  "0 20% 20%, 1 80% 80%"       => "0 0%, 0 20%, 1 80%, 1 100%"
+  "-1 -100%, 1.5 150%, 7"      => "0 0%, 1 100%"
+  "5, 0 0%, 1"                 => "0 0%, 1 100%"
+  "0, 1 100%, 0.5"             => "0 0%, 1 100%, 0.5 100%"
+}
+
+test "at a jump, the later stop is played, even at the very end" {
+  motion = parsed("linear(0, 0.2 50%, 0.4 50%, 1 100%, 0.5)").motion()
+  expect motion.progress_at(0.5).is_near(0.4, 1e-9) and motion.progress_at(1.0) == 0.5
+}
+
+test "text with no easing, several or steps is refused" {
+  for text in ["", "opacity 200ms", "/* ease */", "--ease: 1", "ease-in-quad", "my-linear(0, 1)"] {
+    expect parsed(text) fails Refusal.no_easing
+  }
+
+  for text in ["ease, ease", "linear steps(2)", "linear(0, 1) spring(1, 100, 10)"] {
+    expect parsed(text) fails Refusal.several
+  }
+
+  for text in ["steps(4)", "step-start", "STEP-END"] { expect parsed(text) fails Refusal.steps }
+}
+
+test "an invalid easing is refused" {
+  for rest in [
+    "1.2, 0, 0.5, 1)", "0, 0, -0.1, 1)", "0, 0, 1)", "0 0 1 1)", "0, 0, 1, 1", "0, 0, 1, 1%)",
+  ] {
+    expect parsed("cubic-bezier({rest}") fails Refusal.bad_bezier
+  }
+
+  for rest in [
+    "()", "(1)", "(0, 1,)", "(0, 1", " (0, 1)", "(0, 5%, 1)", "(0, 1% 1 2%)", "(0, 1 1% 2% 3%)",
+  ] {
+    expect parsed("linear{rest}") fails Refusal.bad_stops
+  }
+
+  for rest in ["1, 100, 0", "0, 100, 10", "1, -100, 10", "1, 100", "1, 100, 10, 0", "1, 1e999, 1"] {
+    expect parsed("spring({rest})") fails Refusal.bad_spring
+  }
+}
+
+test "there can be 500 stops, even with two percentages each, but not 501" {
+  list = List.filled_by(500, i => "0.5 {F64(2 * i + 1) / 11.0}% {F64(2 * i + 2) / 11.0}%").join(",")
+  expect parsed("linear({list})") is :lines(found) and found.size == 1002
+  expect parsed("linear({list}, 1)") fails Refusal.too_many_stops
+}
+
+test "a spring has to fit Duration and a curve's points" {
+  expect parsed("spring(1, 100, 1)") fails Refusal.spring_takes(_)
+  expect parsed("spring(1, 1e6, 2000)") fails Refusal.spring_takes(_)
+  expect parsed("spring(1, 1000, 3)") fails Refusal.too_many_turns
+  expect parsed("spring(1e-12, 1, 0.00709)") fails Refusal.spring_takes(_)  // 49 ms
+  expect parsed("spring(1e-12, 1, 0.0071)") is :spring(_)                   // 50 ms
+  expect parsed("spring(1e-12, 1, 1.4476)") is :spring(_)                   // 10,000 ms
+  expect parsed("spring(1e-12, 1, 1.4477)") fails Refusal.spring_takes(_)   // 10,001 ms
+}
+
+test "absurd figures are refused, or give an easing that can be played and saved" {
+  absurd = ["5e-324", "1e-300", "1e-9", "1", "10", "1e30", "1e300", "1.7e308", "1e999"]
+  (a, b, c) = (each(absurd), each(absurd), each(absurd))
+  for text in [
+    "spring({a}, {b}, {c})",
+    "linear(0 -{a}%, {b}, 1 {c}%)",
+    "linear(0, {b} {a}%, 1 {c}%)",
+    "cubic-bezier({a}, {b}, {c}, 1)",
+  ] {
+    found = parsed(text) catch _ { continue }
+    expect found.motion().progress_at(0.5).is_finite()
+    expect json.decode<Easing>(json.encode(found)) == found
+  }
+}
