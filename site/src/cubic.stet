@@ -60,6 +60,21 @@ pub fn Cubic.solve(self, value: F64, from: F64 = 0.0, to: F64 = 1.0) -> F64 {
   (low + high) / 2.0
 }
 
+// The same for a cubic that rises from `from` to 1, by Newton's method. It's less exact, and much
+// quicker when the answer is near.
+pub fn Cubic.solve_onward(self, value: F64, from: F64) -> F64 {
+  var u = from, low = from, high = 1.0
+  for _ in 0..44 {
+    excess = @at(u) - value
+    if excess.abs() < 1e-7 { break }
+    if excess < 0.0 { low = u } else { high = u }
+    u -= excess / @rate(u)
+    if not low < u < high { u = (low + high) / 2.0 }
+  }
+
+  u
+}
+
 // Solves a·u² + b·u + c = 0 in the form that stays accurate when `a` is tiny. A root that doesn't
 // exist comes out as NaN or infinity, which is outside every range.
 fn ends_and_roots(a: F64, b: F64, c: F64, from: F64, to: F64) -> List<F64> {

@@ -1,5 +1,6 @@
 import json { Json }
 import ./curve { Curve }
+import ./easing { Easing }
 import ./joins { JoltLimit, Milliseconds }
 import ./presets { Preset }
 import ./stops { Tolerance }
@@ -16,6 +17,8 @@ pub data Design {
   jolt_limit: JoltLimit = 25,
   band: Band = 20,
   tolerance: Tolerance = 10,
+  // The easing that she imported, which is only there for comparison.
+  original: Easing? = none,
 }
 
 pub Design is Json

@@ -9,6 +9,10 @@ pub const max_limit = 10_000
 
 pub type Milliseconds = Int where min_duration <= it <= max_duration
 
+pub fn nearest_duration(milliseconds: F64) -> Milliseconds {
+  milliseconds.round().to_int_clamped(min_duration, max_duration)
+}
+
 // Speeds are in percent of the way per second, so a shorter animation has harder jolts.
 pub type JoltLimit = Int where 0 <= it <= max_limit
 

@@ -5,7 +5,7 @@ import ./curve { Curve, Point }
 import ./spot { Spot }
 
 // A curve that just touches a level mustn't seem to cross it because of a rounding error.
-const rounding_allowance = 1e-9
+pub const rounding_allowance = 1e-9
 
 pub data Segment { time: Cubic, progress: Cubic }
 

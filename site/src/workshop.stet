@@ -94,8 +94,7 @@ pub fn set_jolt_limit(speed: F64) {
 }
 
 pub fn set_duration(milliseconds: F64) {
-  allowed = milliseconds.round().to_int_clamped(joins.min_duration, joins.max_duration)
-  change(Design { ..@design, duration: allowed })
+  change(Design { ..@design, duration: joins.nearest_duration(milliseconds) })
 }
 
 pub fn set_band(percent: F64) {

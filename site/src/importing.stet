@@ -1,0 +1,63 @@
+// Turns pasted text into a design. The search only proposes a curve, and it's measured here.
+import ./curve { Curve }
+import ./design { Design }
+import ./easing { Corners, Easing }
+import ./fit { max_gap }
+import ./joins { Milliseconds, nearest_duration }
+import ./knot { Style }
+import ./motion { Motion, rounding_allowance }
+import ./parsing
+import ./refusal { Refusal }
+import ./tokens { Token }
+
+// Fails with a Refusal.
+pub fn apply(edit design: Design, text: Str, style: Style) {
+  spec was = old design
+  claim if fails { identical(design, was) }
+  claim if succeeds {
+    design.original is some(original) and Motion(design.curve).follows(original.motion(), 0.01)
+  }
+
+  // Her other settings stay.
+  claim design.jolt_limit == was.jolt_limit
+    and design.band == was.band
+    and design.tolerance == was.tolerance
+
+  words = tokens.of(text)
+  easing = parsing.easing_in(words)
+  curve = curve_for(easing, style)
+  design = Design {
+    ..design,
+    curve,
+    duration: duration_for(easing, words) else design.duration,
+    original: easing,
+  }
+}
+
+fn curve_for(easing: Easing, style: Style) -> Curve {
+  claim if succeeds { Motion(result).follows(easing.motion(), 0.01) }
+
+  if easing is :lines(corners) and plain_obstacle(corners) is some(refusal) { fail refusal }
+  curve = fit.propose(easing, style) else fail Refusal.no_curve
+  if not Motion(curve).follows(easing.motion(), max_gap) { fail Refusal.no_curve }
+  curve
+}
+
+// No search could get past these, and she'd rather be told just what's wrong.
+fn plain_obstacle(corners: Corners) -> Refusal? {
+  limit = max_gap + rounding_allowance
+  (first, last) = (corners[0].1, corners[corners.size - 1].1)
+  if first.abs() > limit { return :starts_at(first) }
+  if (last - 1.0).abs() > limit { return :ends_at(last) }
+  for i in 1..corners.size {
+    ((earlier, from), (time, to)) = (corners[i - 1], corners[i])
+    if time == earlier and (to - from).abs() > 2.0 * limit { return :jumps_at(time) }
+  }
+
+  none
+}
+
+fn duration_for(easing: Easing, words: [Token]) -> Milliseconds? {
+  if easing is :spring(spring) { return nearest_duration(spring.milliseconds()) }
+  nearest_duration(try words.filter_map(word => word.milliseconds()).first())
+}
