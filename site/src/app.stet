@@ -4,6 +4,7 @@ import widgets/tooltips
 import ./commands
 import ./editor { Editor }
 import ./export_panel { ExportPanel }
+import ./import_box { ImportBox }
 import ./preview { Preview }
 import ./report { Report }
 import ./speed_graph { SpeedGraph }
@@ -24,6 +25,7 @@ view Page() {
       <ExportPanel/>
     </main>
     <commands.Help/>
+    <ImportBox/>
     <dialog.ConfirmDialog/>
     <toasts.ToastList/>
     <tooltips.Tooltips/>

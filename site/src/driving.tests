@@ -52,6 +52,12 @@ pub fn enter(tab: BrowserTab, field: Str, text: Str) {
   tab.press_in(field, "enter")
 }
 
+pub fn import_text(tab: BrowserTab, text: Str) {
+  tab.click("Import")
+  tab.type("Easing", text)
+  tab.click("Import it")
+}
+
 // Reads the number in one of an element's own styles.
 pub fn style(tab: BrowserTab, selector: Str, property: Str) -> F64 {
   for rule in (tab.attribute(css(selector), "style") else "").split(';') {

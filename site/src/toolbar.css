@@ -10,8 +10,9 @@ h1 span { color: var(--curve) }
 .presets path { fill: none; stroke: var(--curve); stroke-width: 1.75; stroke-linecap: round; vector-effect: non-scaling-stroke }
 
 .actions { display: flex; gap: 2px; margin-inline-start: auto }
+.import { margin-inline: 2px 4px }
 
-@media (width < 1240px) {
+@media (width < 1270px) {
   .toolbar { column-gap: 8px }
   .presets { order: 1; width: 100% }
 }
@@ -19,4 +20,5 @@ h1 span { color: var(--curve) }
 @media (width < 480px) {
   h1 { font-size: 15px; line-height: 1.1 }
   h1 span { display: block }
+  .import span { display: none }
 }

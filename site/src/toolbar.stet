@@ -1,6 +1,7 @@
 import icons { Icon }
 import ./commands
 import ./icon_button { IconButton }
+import ./import_box
 import ./paths
 import ./presets { Preset }
 import ./sharing
@@ -28,6 +29,9 @@ pub view Toolbar() {
         on.click={workshop.redo_change()}
       />
       <IconButton label="Help" icon={icons.circle_question_mark} on.click={commands.show_help()}/>
+      <button class="import" aria-label="Import" on.click={import_box.open()}>
+        <Icon name={icons.clipboard_paste}/><span>"Import"</span>
+      </button>
       <button class="primary" on.click={sharing.copy_link()}>
         <Icon name={icons.link}/>"Copy link"
       </button>

@@ -7,7 +7,9 @@ import ./curve { Curve }
 import ./design { Design, max_band }
 import ./drag { Drag, Pointer }
 import ./grip { Grip }
+import ./importing
 import ./joins
+import ./knot { Style }
 import ./motion { Motion }
 import ./presets { Preset }
 import ./split
@@ -114,6 +116,13 @@ pub fn reshape(make_change: fn(edit Curve)) {
 }
 
 pub fn open(shared: Design) { change(shared) }
+
+// Fails with a Refusal.
+pub fn import_easing(text: Str, style: Style) {
+  var next = copy @design
+  importing.apply(edit next, text, style)
+  change(next)
+}
 
 pub action start_from(preset: Preset) {
   skip if running

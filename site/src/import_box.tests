@@ -1,0 +1,109 @@
+import test_tabs { BrowserTab, css, open_blank_tab }
+import ./driving { drawn_curve, ease_path, enter, import_text, open_page, panel_path }
+
+with test_tabs
+
+fn jolts(tab: BrowserTab) -> List<Text> { tab.texts(css(".jolt strong")) }
+
+fn reasons(tab: BrowserTab) -> List<Text> { tab.texts(css("form [role=alert]")) }
+
+test "an import replaces her curve and Duration, and one Undo brings both back" {
+  tab = open_page()
+  import_text(tab, "transition: transform 300ms ease-out 50ms;")
+  expect tab.count(css(".point")) == 2 and tab.value("Duration") == "300"
+  expect jolts(tab) == ["Start jumps by 575 %/s"] and not tab.is_visible("Import it")
+  tab.click("Undo")
+  expect drawn_curve(tab) == panel_path and tab.value("Duration") == "800"
+  expect tab.is_disabled("Undo")
+}
+
+test "her other settings stay" {
+  tab = open_page()
+  enter(tab, "Jolt limit", "7")
+  enter(tab, "Settled within", "5")
+  tab.type("Tolerance", "33")
+  import_text(tab, "spring(1, 100, 10)")
+  expect ["Duration", "Jolt limit", "Settled within", "Tolerance"].map(field => tab.value(field))
+    == ["1271", "7", "5", "33"]
+}
+
+test "Smooth it is on at first, and with it off the stops are corners" {
+  tab = open_page()
+  import_text(tab, "linear(0, 0.25 25% 75%, 1)")
+  expect jolts(tab).map(jolt => jolt.cut(' ').0) == ["Start", "Finish"]
+  tab.click("Import")
+  expect tab.is_checked("Smooth it") and tab.value("Easing") == ""
+  tab.type("Easing", "linear(0, 0.25 25% 75%, 1)")
+  tab.click("Smooth it")
+  tab.click("Import it")
+  expect tab.texts(css(".jump-size")) == ["125 %/s", "125 %/s", "375 %/s", "375 %/s"]
+}
+
+test "a refusal gives its reason, keeps her text, and leaves the design, Undo and Redo alone" {
+  tab = open_page()
+  for control in ["Ease", "Bounce", "Undo", "Import"] { tab.click(control) }
+
+  saved = tab.stored(:unsent, "design")
+  refused = [
+    ("opacity 200ms", "no easing"),
+    ("opacity 200ms ease, transform 300ms ease-in", "several easings"),
+    ("steps(4)", "Steps can't"),
+    ("cubic-bezier(1.2, 0, 0.5, 1)", "each x from 0 to 1"),
+    ("linear(0, 0.5)", "ends at 50%"),
+    ("linear(0, 0.3 60%, 0.7 40%, 1)", "jumps at 60%"),
+    ("spring(1, 100, 0)", "three positive numbers"),
+    ("spring(1, 100, 1)", "takes 13."),
+    ("200ms cubic-bezier(0, 1, 0, 1)", "No curve was found"),
+  ]
+
+  for (pasted, words) in refused {
+    tab.type("Easing", pasted)
+    expect reasons(tab).is_empty()
+    tab.click("Import it")
+    expect reasons(tab)[0].contains(words) and tab.value("Easing") == pasted
+    expect drawn_curve(tab) == ease_path and tab.stored(:unsent, "design") == saved
+  }
+
+  tab.click("Cancel")
+  expect not tab.is_disabled("Redo")
+  tab.click("Undo")
+  expect drawn_curve(tab) == panel_path and tab.is_disabled("Undo")
+}
+
+test "the keyboard alone can import, and no key changes the curve behind the box" {
+  tab = open_page()
+  tab.press_in("Import", "enter")
+  expect tab.is_focused("Easing")
+  expect tab.is_visible("Importing replaces your curve. Undo brings it back.")
+  tab.type("Easing", "linear(0, 0.5, 1)")
+  for key in ["tab", "space", "a", "backspace", "escape"] { tab.press(key) }
+
+  expect drawn_curve(tab) == panel_path and tab.is_focused("Import")
+  for key in ["enter", "tab", "tab", "tab", "enter"] { tab.press(key) }
+
+  expect tab.count(css(".point")) == 3 and tab.is_focused("Import")
+  tab.press("ctrl+z")
+  expect drawn_curve(tab) == panel_path
+}
+
+test "on a phone, the box and its reason fit the screen, even with a long text" {
+  tab = open_blank_tab()
+  tab.add_touch_screen()
+  tab.set_reduced_motion(true)
+  tab.visit("/")
+  tab.resize(340, 700)
+  tab.tap("Import")
+  tab.paste("Easing", "linear(\n{"0,\n".repeat(200)}0.5)")
+  tab.tap("Import it")
+  for part in ["dialog[open]", "form [role=alert]", "form footer"] {
+    box = tab.bounding_box(css(part))
+    expect box.x >= 0.0
+      and box.x + box.width <= 340.0
+      and box.y >= 0.0
+      and box.y + box.height <= 700.0
+  }
+
+  tab.type("Easing", "ease-in-out")
+  tab.tap("Import it")
+  expect drawn_curve(tab) == ease_path and not tab.overflows_horizontally(css("html"))
+}
