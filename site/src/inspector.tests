@@ -122,3 +122,11 @@ test "a speed is shown whole, even the fastest that there can be" {
     }
   }
 }
+
+test "on a small laptop, the fields fit in one row and show their figures whole" {
+  tab = open_page()
+  tab.resize(1280, 760)
+  enter(tab, "Progress", "-99.9")
+  expect tab.bounding_box(css(".inspector")).height < 80.0
+  expect not tab.overflows_horizontally("Progress")
+}
