@@ -10,6 +10,7 @@
   --curve: light-dark(#5b47e0, #a99cff);
   --speed: light-dark(#08808c, #4fd3dc);
   --jolt: light-dark(#d42a48, #ff7a8e);
+  --original: light-dark(#3f4654, #d5d9e2);
   --stop-marks: light-dark(#f59300, #ffb84d);
   --stops: light-dark(#b96200, #ffb84d);
 }

@@ -25,5 +25,11 @@ pub Design is Json
 
 pub fn Design.first() -> Design { Design { curve: Preset.panel.curve() } }
 
+pub fn Design.without_original(self) -> Design {
+  claim result.original is none and identical(Design { ..result, original: @original }, self)
+
+  Design { ..self, original: none }
+}
+
 // The speed that goes the whole way in the whole time, in percent per second.
 pub fn Design.steady_speed(self) -> F64 { 100_000.0 / F64(@duration) }

@@ -31,12 +31,11 @@ pub fn Drag.carried_to(self, curve: Curve) -> Drag? {
   Drag(curve, @grip, @pressed_at)
 }
 
-pub fn Drag.move_to(edit self, pointer: Pointer) {
+pub fn Drag.move_to(edit self, pointer: Pointer, scale: Scale) {
   (right, up) = (pointer.x - @pressed_at.x, @pressed_at.y - pointer.y)
   if not @has_moved and right.hypot(up) < click_pixels { return }
   @has_moved = true
 
-  scale = Scale.of_curve(@original)
   per_pixel = scale.span() / pointer.height
   wanted = @grip.spot(@original).moved(right / pointer.width, up * per_pixel)
   in_view = Spot {

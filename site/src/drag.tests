@@ -9,7 +9,9 @@ fn pointer(right: F64, up: F64) -> Pointer {
 
 fn dragged(grip: Grip, moves: [(F64, F64)]) -> Curve {
   var drag = Drag(Preset.panel.curve(), grip, pointer(0.0, 0.0))
-  for (right, up) in moves { drag.move_to(pointer(right, up)) }
+  for (right, up) in moves {
+    drag.move_to(pointer(right, up), Scale.of_curve(drag.original))
+  }
 
   drag.curve
 }
@@ -59,7 +61,7 @@ test "wherever a knob is dragged, every handle is shown between its own two poin
   shape = sample.curve()
   for index in 0..shape.points.size {
     var drag = Drag(shape, Grip { index, side }, pointer(0.0, 0.0))
-    drag.move_to(pointer(F64(right), F64(up)))
+    drag.move_to(pointer(F64(right), F64(up)), Scale.of_curve(drag.original))
     for i in 1..shape.points.size {
       (from, to) = (Grip { index: i - 1 }.spot(drag.curve), Grip { index: i }.spot(drag.curve))
       for handle in [Grip { index: i - 1, side: :leaving }, Grip { index: i, side: :arriving }] {

@@ -7,17 +7,16 @@ import ./graph { Drawing, Grid, Mark, Playhead }
 import ./grip { Grip }
 import ./inspector { Inspector, PointButtons }
 import ./knob { Knob }
+import ./original { Comparison, OriginalLine }
 import ./paths
 import ./playback
-import ./scale { Scale }
 import ./spot { Spot, to_thousandths }
 import ./workshop
 
 pub view Editor() {
-  // The scale follows the design and not the drag, so the graph holds still under the pointer.
-  live scale = Scale.of_curve(workshop.design.curve)
+  live scale = workshop.scale
 
-  <section class="editor card" aria-label="Curve">
+  <section class="editor card" aria-label="Curve" tabindex="-1">
     <header>
       <h2>"Progress"</h2>
       <p class="hint">"Drag the points and handles. Double-click to add a point."</p>
@@ -38,6 +37,7 @@ pub view Editor() {
           <path class="arms" class.selected={index == workshop.selected} d={arms(index, point)}/>
         }
       </Drawing>
+      if workshop.original is some(original) { <OriginalLine original={original} scale={@scale}/> }
       <Playhead height={playback.progress} scale={@scale}/>
       for index, point in workshop.curve.points key index {
         spot = Spot.of_point(point)
@@ -50,6 +50,7 @@ pub view Editor() {
         }
       }
     </div>
+    if workshop.original is some(original) { <Comparison original={original}/> }
     <Inspector/>
   </section>
 }

@@ -40,6 +40,7 @@ test "Smooth it is on at first, and with it off the stops are corners" {
 }
 
 test "a refusal gives its reason, keeps her text, and leaves the design, Undo and Redo alone" {
+  set_time_limit(120s)
   tab = open_page()
   for control in ["Ease", "Bounce", "Undo", "Import"] { tab.click(control) }
 

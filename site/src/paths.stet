@@ -3,6 +3,7 @@
 import ./curve { Curve, Point }
 import ./figures
 import ./forward
+import ./motion { Motion }
 import ./spot { Spot }
 
 pub fn of_curve(curve: Curve) -> Text {
@@ -34,6 +35,18 @@ fn heights(from: Point, to: Point) -> (Text, Text, Text) {
     thousandths(-Spot.of_handle(to, :arriving).progress),
     thousandths(-Spot.of_point(to).progress),
   )
+}
+
+pub fn of_motion(motion: Motion) -> Text {
+  var path = "M{coordinates(motion.segments[0].spot(0.0))}"
+  for piece in motion.segments {
+    (from, to) = (piece.spot(0.0), piece.spot(1.0))
+    leaving = from.moved(piece.time.rate(0.0) / 3.0, piece.progress.rate(0.0) / 3.0)
+    arriving = to.moved(piece.time.rate(1.0) / -3.0, piece.progress.rate(1.0) / -3.0)
+    path.add(" C{coordinates(leaving)} {coordinates(arriving)} {coordinates(to)}")
+  }
+
+  path
 }
 
 pub fn through(spots: [Spot]) -> Text { "M{spots.map(coordinates).join(" L")}" }

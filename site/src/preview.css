@@ -21,6 +21,9 @@
 .tick { position: absolute; top: -6px; width: 1px; height: 12px; background: #ffffff55 }
 .sliding { position: absolute; width: 30px; height: 30px; translate: -50% -50% }
 
+/* The original's box is the larger, so that it still shows when the two keep pace. */
+.ghosting { position: absolute; width: 38px; height: 38px; translate: -50% -50%; border: 1px dashed #ffffff99; background: #ffffff26 }
+
 .phone {
   position: relative;
   height: min(84%, 150px);

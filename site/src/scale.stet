@@ -1,5 +1,6 @@
 // The range of values that a graph shows from bottom to top, and where its grid lines go.
 import ./curve { Curve }
+import ./motion { Motion }
 import ./spot { Spot }
 
 pub data Scale { low: F64, high: F64, step: F64 }
@@ -17,12 +18,18 @@ pub fn Scale.covering(values: [F64], most_steps: F64) -> Scale {
 }
 
 // A segment lies between its points and handles, so this shows all of the line too.
-pub fn Scale.of_curve(curve: Curve) -> Scale {
-  heights = curve.points.flat_map(point => [
+pub fn Scale.of_curve(curve: Curve, original: Motion? = none) -> Scale {
+  var heights = curve.points.flat_map(point => [
     Spot.of_handle(point, :arriving).progress,
     Spot.of_point(point).progress,
     Spot.of_handle(point, :leaving).progress,
   ])
+  if original is some(motion) {
+    for segment in motion.segments {
+      heights.extend(segment.progress.extremes().map(u => segment.progress.at(u)))
+    }
+  }
+
   Scale.covering(heights, 7.0)
 }
 

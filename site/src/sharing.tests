@@ -86,6 +86,27 @@ const edges: List<(Text, Text, Text)> = [
   (`"tolerance":25`, `"tolerance":50`, `"tolerance":51`),
 ]
 
+// Each is an original that's sound, and one like it that isn't.
+const originals: List<(Text, Text)> = [
+  (`"bezier":{"x1":1,"y1":0,"x2":0,"y2":1}`, `"bezier":{"x1":1.001,"y1":0,"x2":0,"y2":1}`),
+  (`"bezier":{"x1":0,"y1":1000,"x2":0,"y2":1}`, `"bezier":{"x1":0,"y1":1e300,"x2":0,"y2":1}`),
+  (`"lines":[[0,0],[0.5,1],[0.5,0],[1,1]]`, `"lines":[[0,0],[0.5,1],[0.4,0],[1,1]]`),
+  (`"lines":[[0,0],[1,1]]`, `"lines":[[0,0],[0.9,1]]`),
+  (`"lines":[[0,0],[1,0]]`, `"lines":[]`),
+  (
+    `"spring":{"mass":1,"stiffness":100,"damping":2}`,
+    `"spring":{"mass":1,"stiffness":100,"damping":0}`,
+  ),
+  (
+    `"spring":{"mass":1,"stiffness":6000,"damping":10}`,
+    `"spring":{"mass":1,"stiffness":1e12,"damping":10}`,
+  ),
+]
+
+fn with_original(original: Str) -> Text {
+  sound_design.replace(`"band"`, "\"original\":\{{original}},\"band\"")
+}
+
 // A design whose points are at these times, each with a progress to match.
 fn design_through(times: [Int]) -> Text {
   points = times.map(time => "\{\"time\":{time},\"progress\":{time}}")
@@ -98,11 +119,13 @@ fn design_of_size(size: Int) -> Text {
 
 fn sound_designs() -> List<Text> {
   edges.map(((part, furthest, _)) => sound_design.replace(part, furthest))
+    + originals.map(((sound, _)) => with_original(sound))
     + [design_of_size(2), design_of_size(24), design_through([0, 300, 600, 1000])]
 }
 
 fn broken_designs() -> List<Text> {
   edges.map(((part, _, beyond)) => sound_design.replace(part, beyond))
+    + originals.map(((_, broken)) => with_original(broken))
     + [design_through([]), design_through([0]), design_of_size(25), "\{}", "null"]
     + [design_through([0, 600, 300, 1000]), design_through([0, 300, 300, 1000])]
 }

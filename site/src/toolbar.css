@@ -20,5 +20,5 @@ h1 span { color: var(--curve) }
 @media (width < 480px) {
   h1 { font-size: 15px; line-height: 1.1 }
   h1 span { display: block }
-  .import span { display: none }
+  .actions button:not(.icon) { padding-inline: 8px }
 }

@@ -29,11 +29,11 @@ pub view Toolbar() {
         on.click={workshop.redo_change()}
       />
       <IconButton label="Help" icon={icons.circle_question_mark} on.click={commands.show_help()}/>
-      <button class="import" aria-label="Import" on.click={import_box.open()}>
-        <Icon name={icons.clipboard_paste}/><span>"Import"</span>
+      <button class="import" on.click={import_box.open()}>
+        <Icon class="wide-only" name={icons.clipboard_paste}/>"Import"
       </button>
       <button class="primary" on.click={sharing.copy_link()}>
-        <Icon name={icons.link}/>"Copy link"
+        <Icon class="wide-only" name={icons.link}/>"Copy link"
       </button>
     </div>
   </header>

@@ -12,6 +12,7 @@ import ./joins
 import ./knot { Style }
 import ./motion { Motion }
 import ./presets { Preset }
+import ./scale { Scale }
 import ./split
 import ./spot { from_thousandths }
 import ./stops { Stops, Tolerance }
@@ -49,6 +50,13 @@ pub live settling_time = @motion.settling_time(from_thousandths(@design.band))
 pub live stops = Stops.following(@curve, @design.tolerance)
 pub live all_joins = joins.find(@curve, @duration, @design.jolt_limit)
 pub live jolts = @all_joins.filter(join => join.is_flagged)
+
+// This is kept apart so that an edit doesn't trace the original again.
+live original_easing = @design.original
+pub live original = @original_easing?.motion()
+
+// The scale follows the design and not the drag, so the graph holds still under the pointer.
+pub live scale = Scale.of_curve(@design.curve, original: @original)
 
 task report_unreadable {
   run while @is_unreadable
@@ -124,6 +132,8 @@ pub fn import_easing(text: Str, style: Style) {
   change(next)
 }
 
+pub fn forget_original() { change(@design.without_original()) }
+
 pub action start_from(preset: Preset) {
   skip if running
 
@@ -168,8 +178,9 @@ pub fn begin_drag(grip: Grip, pointer: Pointer) { @drag = Drag(@design.curve, gr
 
 // A press alone doesn't select its point, since a field may still hold an entry for the last one.
 pub fn drag_to(pointer: Pointer) {
+  shown = @scale
   if edit @drag is some(drag) {
-    drag.move_to(pointer)
+    drag.move_to(pointer, shown)
     if drag.has_moved { @chosen_index = drag.grip.index }
   }
 }
