@@ -43,6 +43,11 @@ main { display: grid; grid-template-columns: minmax(0, 1fr) 330px 300px; gap: 12
   .editor, .preview { order: -1 }
 }
 
+/* This keeps the toolbar's buttons beside the title. */
+@media (width < 480px) {
+  .toolbar button.icon { width: 34px; min-width: 0 }
+}
+
 .card { display: flex; flex-direction: column; gap: 12px; padding: 14px 16px; background: var(--card) }
 :where(.card > header) { display: flex; flex-wrap: wrap; align-items: center; justify-content: space-between; gap: 2px 12px }
 h1, h2, h3, p, header { margin: 0 }

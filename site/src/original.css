@@ -11,6 +11,8 @@
   font-weight: 600;
 }
 
+.original-label.above { inset: auto 6px 4px auto }
+
 .comparison { display: flex; align-items: center; gap: 8px; margin-block: -4px }
 .swatch { flex: none; width: 22px; border-top: 2px dashed var(--original) }
 p { flex: 1 }

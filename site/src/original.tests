@@ -101,6 +101,15 @@ test "the second box follows the original, whatever the first follows" {
   expect style(tab, ".ghosting", "left") == 25.0
 }
 
+test "the label is on the side of the original that's away from her curve" {
+  tab = open_page()
+  import_text(tab, "linear")
+  for (preset, above) in [("Panel", 0), ("Wind-up", 1)] {
+    tab.click(preset)
+    expect tab.count(css(".original-label.above")) == above
+  }
+}
+
 test "the gap changes during a drag" {
   tab = open_page()
   import_text(tab, "ease-in-out")
