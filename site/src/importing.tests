@@ -1,3 +1,4 @@
+import json
 import ./figures
 import ./formats { Format }
 import ./joins
@@ -96,4 +97,26 @@ test "a refusal says what's wrong" {
     ("linear(0, 0.5 50%, 0.6 50.0001%, 0.5 50.0002%, 1)", "No curve was found"),
   )
   expect reason(text).contains(words)
+}
+
+type Percent = Int where -20 <= it <= 120
+type Hundredths = Int where -120 <= it <= 220
+data Written { progress: Hundredths, from: Percent?, to: Percent? }
+
+test "any list of stops is refused, or gives a design that's saved and exported whole" (
+  list: List<Written>,
+  style: Style,
+) {
+  inner = list.map(stop => {
+    times = [stop.from, stop.to].filter_map(time => " {try time}%")
+    "{F64(stop.progress) / 100.0}{times.join("")}, "
+  })
+
+  hers = imported("linear(0, {inner.join("")}1)", style: style) catch refusal {
+    expect refusal is :jumps_at(_) | :starts_at(_) | :ends_at(_) | :no_curve
+    return
+  }
+
+  expect json.decode<Design>(json.encode(hers)) == hers
+  expect code(hers).contains("linear( 0 0%,") and code(hers).contains(" 1 100% )")
 }

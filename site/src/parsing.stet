@@ -133,11 +133,12 @@ fn stop(argument: [Token]) -> (F64, List<F64>)? {
   }
 }
 
-// Keeps just what's played, which leaves out the middle one of three stops at the same time.
+// Keeps just what's played. That leaves out a stop which no line leads to, if the next is at the
+// same time.
 fn corners(spots: [Spot]) -> Corners? {
   var played: List<Spot> = [spot_at(spots, 0.0)]
   for i, spot in spots {
-    is_passed_over = 0 < i < spots.size - 1 and spots[i - 1].time == spots[i + 1].time
+    is_passed_over = i < spots.size - 1 and spots[max(i - 1, 0)].time == spots[i + 1].time
     if 0.0 < spot.time <= 1.0 and not is_passed_over { played.push(spot) }
   }
 
@@ -155,7 +156,8 @@ fn corners(spots: [Spot]) -> Corners? {
 fn spot_at(spots: [Spot], time: F64) -> Spot {
   passed = spots[1..spots.size - 1].count(spot => spot.time <= time)
   (from, to) = (spots[passed], spots[passed + 1])
+  if from.time == to.time { return Spot { ..to, time } }
   base = if time < to.time { from } else { to }
-  if from.time == to.time or base.time == time { return Spot { ..base, time } }
+  if base.time == time { return Spot { ..base, time } }
   Spot { time, progress: base.progress + (time - base.time) * from.slope_to(to) }
 }

@@ -50,6 +50,7 @@ test timed {
   "0.2 20%, 0.8 80%"           => "0 0%, 0.2 20%, 0.8 80%, 1 100%"
   "0 20% 20%, 1 80% 80%"       => "0 0%, 0 20%, 1 80%, 1 100%"
   "-1 -100%, 1.5 150%, 7"      => "0 0%, 1 100%"
+  "5 20%, 0 20%, 1"            => "0 0%, 0 20%, 1 100%"
   "5, 0 0%, 1"                 => "0 0%, 1 100%"
   "0, 1 100%, 0.5"             => "0 0%, 1 100%, 0.5 100%"
 }
