@@ -1,5 +1,5 @@
 // Searches for a curve of few points that follows an easing.
-import ./curve { Curve, max_points, min_gap, whole }
+import ./curve { Curve, max_points, max_slope, min_gap, whole }
 import ./easing { Bezier, Easing }
 import ./knot { Knot, Style, are_spaced }
 import ./motion { Motion }
@@ -67,9 +67,14 @@ fn on_turns(easing: Easing, spots: [Spot]) -> List<Knot>? {
 fn ends_of(bezier: Bezier) -> List<Knot> {
   (first, last) = bezier.end_speeds()
   [
-    Knot { ..start, slope: to_thousandths(first), after: to_thousandths(bezier.x1) },
-    Knot { ..finish, slope: to_thousandths(last), before: to_thousandths(1.0 - bezier.x2) },
+    Knot { ..start, slope: to_thousandths(first), after: reach(bezier.x1, bezier.y1) },
+    Knot { ..finish, slope: to_thousandths(last), before: reach(1.0 - bezier.x2, 1.0 - bezier.y2) },
   ]
+}
+
+// A handle that's too steep leans over, so that its tip keeps its height.
+fn reach(run: F64, rise: F64) -> Int {
+  to_thousandths(max(run, rise.abs() / from_thousandths(max_slope)))
 }
 
 // A pinned knot keeps its place and its slope. The landmarks include every corner of the original,

@@ -82,12 +82,13 @@ test "an ordinary Bézier gives two points, with its own handles" (
   expect 2 * (last * (100 - c) - 1000 * (100 - d)).abs() <= 100 - c
 }
 
-test "well-known Béziers that stand upright are followed, from the steepest speed allowed" {
+test "Béziers that stand upright are followed, from the steepest speed allowed" {
   (x1, y1, x2, y2, slopes) = each(
     (0.0, 0.55, 0.45, 1.0, (100_000, 0)),
     (0.55, 0.0, 1.0, 0.45, (0, 100_000)),
     (0.0, 0.0, 0.0, 1.0, (100_000, 0)),
     (0.0, 1.0, 1.0, 0.0, (100_000, 100_000)),
+    (0.0, 0.2, 0.9, 0.5, (100_000, 5000)),
     (0.2, 0.0, 0.0, 1.0, (0, 0)),
   )
   shape = fitted("cubic-bezier({x1}, {y1}, {x2}, {y2})")
