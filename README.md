@@ -9,7 +9,7 @@ Shape an animation's timing from joined curve segments, watch its speed, and exp
 
 ## Using it
 
-1. Pick a curve to start from. Drag its round points and diamond handles, move them with the arrow keys, or type exact figures under the graph, which Enter goes to. A double click adds a point, `I` adds one at the playhead, and `?` lists the keys.
+1. Pick a curve to start from, or import the easing that you already have. Drag its round points and diamond handles, move them with the arrow keys, or type exact figures under the graph, which Enter goes to. A double click adds a point, `I` adds one at the playhead, and `?` lists the keys.
 2. Watch the samples slide, open, fade and grow beside the graph of their speed. You can scrub them, slow them down, or have them play the exported stops.
 3. Read off the overshoot, the settling time and the top speed. Each jolt is marked in red, and has a button that smooths it.
 4. Choose a tolerance, and copy or download the stops as CSS `linear()`, as keyframes or as JSON.
@@ -73,6 +73,20 @@ The generated curves that the tests use have from 2 to 24 points, and reach ever
 - Only tested: that the measurement ends and agrees with the slow model; the messages, the selection and Undo; and that points get accepted. Every preset and `cubic-bezier(0.87, 0, 0.13, 1)` take one at every whole percent that isn't too close to another.
 - The page tries every length for a lone point's handles, and then every time in the segment for a second point. It doesn't try every mix of handles, so on a nearly upright curve it may bring a second point, or refuse, where some other mix would have done.
 
+**An imported curve is within 1% of its original at every moment, or the import is refused and nothing changes.**
+
+- Checked on every call: the page measures the curve that its search proposes against the original, and it's proved that no import succeeds which fails that measurement (importing.stet). It bounds the gap between samples too, and knows a spring to within a millionth.
+- Proved: a refusal leaves the design as it was, and no import changes your jolt limit, band or tolerance (importing.stet). An imported curve is a curve like any other, so the proofs above cover its time and its stops.
+- Only tested: that the measurement ends and agrees with slow models, as does the gap that's shown; that the original is the easing in the text; a spring's motion, against small steps of Newton's law; Duration, and all that the table under Importing says; and the box and Undo.
+- Also only tested: that easings get accepted. Every preset's export is, both ways and at every tolerance, and so are generated springs of mass 1, stiffness 50 to 1000 and damping 10 to 50.
+- The search doesn't try every curve, so it may refuse where one exists, as for stops whose noise is nearly 1%. It also refuses easings that stay upright for long, such as `cubic-bezier(1, 0, 0, 1)` and `cubic-bezier(0, 1, 0, 1)`.
+- Timed by hand in Chromium: most answers take a tenth of a second, and the slowest that was found, for 500 noisy stops, took one second.
+
+**Keeping or forgetting an original never changes your curve's measures, jolts or exported code.**
+
+- Proved: forgetting it changes nothing else in the design (design.stet).
+- Only tested: that the page shows the same measures, jolts and code with it and without it.
+
 It's also proved that moving, smoothing or removing a point, or setting a handle, moves no other point and changes no other join's speeds, and that setting one handle of a corner leaves the other alone (curve.stet). Turning a drag into a handle's figures is only tested.
 
 A design from a link or from the browser's storage is checked against the rules as it's read, and refused if it breaks one. A refused link says so, and after a refused saved design, the page opens on Panel and says that it has started afresh. Links are tested on both sides of the limits.
@@ -90,6 +104,8 @@ The rest is only tested. The overshoot, the settling time, the top speed and the
 - A curve has at most 24 points, at least 1% apart in time and between -100% and 200% in progress. A handle can be 100 times as steep as a steady motion, but not vertical. A figure that's out of range becomes the nearest that's allowed.
 - Tabs share one design, and a change in one clears the others' undo history. That history doesn't outlast a reload.
 - A link or a preset asks before it replaces your work, and declining changes nothing. A preset doesn't ask if your curve is exactly one of the presets, whatever your other settings, which it keeps.
+- In pasted text, `//` begins a comment too. `.ease`, `$ease` and `@ease` are longer names, but an easing in quotes counts. Figures have to be plain numbers, with no `calc()` or `var()`. Only the CSS export can be imported: the Keyframes export holds just the keyword `linear`, and that's what it gives.
+- A stop becomes a point at the nearest thousandth. A list may start or end up to 1% off, or jump by up to 2%, if a curve is found that stays within 1% of it. Smoothing puts a still point on each peak and dip where it can, and doesn't bring the start or the finish to rest.
 
 ## The code
 
@@ -97,9 +113,11 @@ It's all in site/src.
 
 | | |
 |-|-|
-| Rules | curve, joins, stops and design |
+| Rules | curve, joins, stops, design and importing |
 | Proofs that aren't built | forward, played and join_speeds |
 | Geometry | cubic, spot, motion, grip, drag, split and presets |
+| Reading an easing | tokens, parsing, refusal, easing and spring |
+| Searching for its curve | fit, knot and polish |
 | Text and layout | formats, figures, paths and scale |
 | State | workshop, playback, sharing and commands |
 | Views | app, and the rest |
