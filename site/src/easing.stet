@@ -24,8 +24,9 @@ fn spans_time(corners: [(Fraction, Height)]) -> Bool {
   times.size >= 2 and times[0] == 0.0 and times[times.size - 1] == 1.0 and times == times.sorted()
 }
 
-pub type ShortSpring = Spring where F64(min_duration) <= it.milliseconds() <= F64(max_duration)
-  and it.turn_count() <= F64(max_points - 2)
+pub type ShortSpring = Spring
+  where F64(min_duration) <= it.milliseconds() <= F64(max_duration)
+    and it.turn_count() <= F64(max_points - 2)
 
 pub type Easing = bezier(Bezier) | lines(Corners) | spring(ShortSpring)
 

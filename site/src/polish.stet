@@ -12,7 +12,12 @@ const rounds_per_stride = 8
 //
 // This is Hooke and Jeeves's search. It tries a stride each way in each figure, carries on in the
 // direction that helped, and shortens the stride once nothing does.
-pub fn polished(take knots: List<Knot>, free: [(Int, Figure)], style: Style, samples: [Spot]) -> List<Knot> {
+pub fn polished(
+  take knots: List<Knot>,
+  free: [(Int, Figure)],
+  style: Style,
+  samples: [Spot],
+) -> List<Knot> {
   ways = ways_to_move(free)
   var least = misfit(knots, style, samples, F64.infinity())
   for stride in [32, 16, 8, 4, 2, 1] {
@@ -46,13 +51,21 @@ fn ways_to_move(free: [(Int, Figure)]) -> List<List<Move>> {
     move = Move { index, figure, amount: 1 }
     ways.push([move])
     if figure != :after { continue }
-    for amount in [1, -1] { ways.push([move, Move { index: index + 1, figure: :before, amount }]) }
+    for amount in [1, -1] {
+      ways.push([move, Move { index: index + 1, figure: :before, amount }])
+    }
   }
 
   ways
 }
 
-fn take_if_better(edit knots: List<Knot>, edit least: F64, moves: [Move], style: Style, samples: [Spot]) -> Bool {
+fn take_if_better(
+  edit knots: List<Knot>,
+  edit least: F64,
+  moves: [Move],
+  style: Style,
+  samples: [Spot],
+) -> Bool {
   var trial = copy knots
   for move in moves { move.apply(edit trial) }
 
@@ -72,8 +85,10 @@ fn Move.apply(self, edit knots: List<Knot>) {
   match @figure {
     :time => knot.time = (knot.time + @amount).clamp(0, whole)
     :progress => knot.progress = (knot.progress + @amount).clamp(min_progress, max_progress)
-    :slope => knot.slope = (knot.slope + @amount * whole / max(knot.before, knot.after)).clamp(-max_slope, max_slope)
-    :before => knot.before = max(min(knot.before + @amount, knot.time - knots[@index - 1].time - 1), 1)
+    :slope => knot.slope =
+      (knot.slope + @amount * whole / max(knot.before, knot.after)).clamp(-max_slope, max_slope)
+    :before =>
+      knot.before = max(min(knot.before + @amount, knot.time - knots[@index - 1].time - 1), 1)
     :after => knot.after = max(min(knot.after + @amount, knots[@index + 1].time - knot.time - 1), 1)
   }
 

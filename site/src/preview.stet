@@ -45,7 +45,10 @@ view Samples(progress: F64) {
       <div class="track">
         <Ticks/>
         if workshop.original is some(original) {
-          <div class="box ghosting" style.left="{(original.progress_at(playback.time) * 100.0).round_to(2)}%"></div>
+          <div
+            class="box ghosting"
+            style.left="{(original.progress_at(playback.time) * 100.0).round_to(2)}%"
+          ></div>
         }
         <div class="box sliding" style.left="{progress * 100.0}%"></div>
       </div>

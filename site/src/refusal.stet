@@ -18,19 +18,25 @@ pub type Refusal =
 
 pub fn Refusal.message(self) -> Text {
   match self {
-    :no_easing => "There's no easing in that text. Try ease-out, cubic-bezier(…), linear(…) or spring(…)."
+    :no_easing =>
+      "There's no easing in that text. Try ease-out, cubic-bezier(…), linear(…) or spring(…)."
     :several => "That text has several easings. Keep just the one that you want."
     :steps => "Steps can't be imported, since a curve can't jump."
-    :bad_bezier => "That isn't valid: cubic-bezier(x1, y1, x2, y2) takes four numbers, with each x from 0 to 1."
+    :bad_bezier =>
+      "That isn't valid: cubic-bezier(x1, y1, x2, y2) takes four numbers, with each x from 0 to 1."
     :bad_stops => "That isn't valid: linear(…) takes two stops or more, each a number with up to two percentages."
-    :bad_spring => "That isn't valid: spring(mass, stiffness, damping) takes three positive numbers."
+    :bad_spring =>
+      "That isn't valid: spring(mass, stiffness, damping) takes three positive numbers."
     :too_many_stops => "linear(…) can have at most 500 stops."
-    :starts_at(progress) => "That easing starts at {percent(progress, places: 2)}, and a curve has to start at 0%."
-    :ends_at(progress) => "That easing ends at {percent(progress, places: 2)}, and a curve has to end at 100%."
+    :starts_at(progress) =>
+      "That easing starts at {percent(progress, places: 2)}, and a curve has to start at 0%."
+    :ends_at(progress) =>
+      "That easing ends at {percent(progress, places: 2)}, and a curve has to end at 100%."
     :jumps_at(time) => "That easing jumps at {percent(time)}, and a curve can't jump."
     :spring_takes(milliseconds) => "That spring takes {length(milliseconds)} to settle, and Duration has to be from 50 ms to 10 seconds."
     :too_many_turns => "That spring turns too often for a curve of 24 points."
-    :no_curve => "No curve was found within 1% of that easing. It may be too steep, too tall or too busy."
+    :no_curve =>
+      "No curve was found within 1% of that easing. It may be too steep, too tall or too busy."
   }
 }
 
