@@ -12,9 +12,18 @@ Shape an animation's timing from joined curve segments, watch its speed, and exp
 1. Pick a curve to start from, or import the easing that you already have. Drag its round points and diamond handles, move them with the arrow keys, or type exact figures under the graph, which Enter goes to. A double click adds a point, `I` adds one at the playhead, and `?` lists the keys.
 2. Watch the samples slide, open, fade and grow beside the graph of their speed. You can scrub them, slow them down, or have them play the exported stops.
 3. Read off the overshoot, the settling time and the top speed. Each jolt is marked in red, and has a button that smooths it.
-4. Choose a tolerance, and copy or download the stops as CSS `linear()`, as keyframes or as JSON.
+4. Choose a tolerance, and copy or download the stops as CSS `linear()`, as keyframes or as JSON. **Round figures** makes them easier to read and to type.
 
 Your design is kept in the browser, and **Copy link** puts all of it in a link.
+
+## Round figures
+
+With this switch on, the stops' times are whole percents and their progress has two decimal places at most, as in `1.14 33%`. They may be other stops than before, and a few more. Every format, the count, the dots, the Export card's figures and the preview all use those same stops. The switch is off at first, is saved and shared with the design, and is a step to undo. Presets and imports leave it as it is.
+
+Two of the rules below come before it, and the Export card says how many stops each has kept from being round.
+
+- A corner or a still point keeps its exact figures, such as Spring's `0.985 82%`.
+- Where no round stops can stay within your tolerance, some have more digits. That happens at fine tolerances, and on very sharp bends.
 
 ## Importing
 
@@ -28,7 +37,7 @@ Your design is kept in the browser, and **Copy link** puts all of it in a link.
 
 A spring sets Duration to the first whole millisecond from which it stays within 0.1% of its target, and is refused if that's out of range. Otherwise the text's first time in `ms` or `s` sets Duration, to the nearest allowed. Your other settings stay.
 
-The curve keeps all the usual limits, and is within 1% of the easing at every moment. If the page finds no such curve, it refuses. It also refuses `steps(…)`, an invalid easing, and text with none or several. A refusal gives its reason, keeps your text, and changes nothing.
+The curve keeps all the usual limits, and is within 1% of the easing at every moment. If the page finds no such curve, it refuses. It also refuses `steps(…)`, an invalid easing, text with none or several, and text that has `@keyframes` if its one easing is the keyword `linear`. A refusal gives its reason, keeps your text, and changes nothing.
 
 The easing itself then stays as the **original**: a dashed line on the Progress graph, and a faint box in the Slide sample, with your curve's widest gap from it. It stretches with Duration, outlasts edits and presets, and is saved and shared with the design. Another import replaces it, and **Forget original** removes it, which Undo reverses. It never changes your curve's measures, jolts or exported code.
 
@@ -56,7 +65,7 @@ The generated curves that the tests use have from 2 to 24 points, and reach ever
 - Checked on every call: the page measures each line's gap from the curve, and it's proved that no line is returned which fails that measurement (stops.stet). If even a line that lasts a millionth of the animation failed, the page would panic.
 - Only tested: that the measurement agrees with the slow model, and that the panic never comes. On the sharpest curves, such a line uses under half of the finest tolerance.
 
-**Every corner, and every point where the motion is still, is among the stops, exactly.** Those are the points whose two speeds differ at all, or are both zero. That's so in every format and at every tolerance, whatever the jolt limit and the duration.
+**Every corner, and every point where the motion is still, is among the stops, exactly.** Those are the points whose two speeds differ at all, or are both zero. That's so in every format and at every tolerance, with Round figures on or off, whatever the jolt limit and the duration.
 
 - Proved: the list has a stop with exactly the time and the progress of each such point (stops.stet).
 - Only tested: writing that list as code. A peak between two points isn't a point, so it's only kept to within the tolerance.
@@ -65,6 +74,8 @@ The generated curves that the tests use have from 2 to 24 points, and reach ever
 
 - Proved: by that same measurement, no one stop could be left out, other than a corner or a still point (stops.stet).
 - Only tested: how it compares with the fewest lines that a search of the slow model's samples finds, with those points kept. A generated curve may have a third more and three besides, and a fixed set of 30 curves may have 8% more in all.
+
+**Round figures never changes your curve, its measures or its jolts, and the stops that you see and preview are the ones that you copy.**
 
 **Adding a point never moves the curve by more than 0.5%** at any moment. Where one point can't keep the shape, a second comes with it, and a message says so. Yours is at the time that you chose and is selected, one Undo removes both, and neither makes or changes a jolt. If that isn't enough, or would pass 24 points, nothing changes, and the page says "A point there would change the curve's shape."
 
@@ -104,7 +115,7 @@ The rest is only tested. The overshoot, the settling time, the top speed and the
 - A curve has at most 24 points, at least 1% apart in time and between -100% and 200% in progress. A handle can be 100 times as steep as a steady motion, but not vertical. A figure that's out of range becomes the nearest that's allowed.
 - Tabs share one design, and a change in one clears the others' undo history. That history doesn't outlast a reload.
 - A link or a preset asks before it replaces your work, and declining changes nothing. A preset doesn't ask if your curve is exactly one of the presets, whatever your other settings, which it keeps.
-- In pasted text, `//` begins a comment too. `.ease`, `$ease` and `@ease` are longer names, but an easing in quotes counts. Figures have to be plain numbers, with no `calc()` or `var()`. Only the CSS export can be imported: the Keyframes export holds just the keyword `linear`, and that's what it gives.
+- In pasted text, `//` begins a comment too. `.ease`, `$ease` and `@ease` are longer names, but an easing in quotes counts. Figures have to be plain numbers, with no `calc()` or `var()`. Only the CSS export can be imported.
 - A stop becomes a point at the nearest thousandth. A list may start or end up to 1% off, or jump by up to 2%, if a curve is found that stays within 1% of it. Smoothing puts a still point on each peak and dip where it can, and doesn't bring the start or the finish to rest.
 
 ## The code
