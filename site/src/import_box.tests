@@ -1,4 +1,4 @@
-import test_tabs { BrowserTab, css, open_blank_tab }
+import test_tabs { BrowserTab, css, open_blank_tab, role }
 import ./driving { drawn_curve, ease_path, enter, import_text, open_page, panel_path }
 
 with test_tabs
@@ -69,6 +69,19 @@ test "a refusal gives its reason, keeps her text, and leaves the design, Undo an
   expect not tab.is_disabled("Redo")
   tab.click("Undo")
   expect drawn_curve(tab) == panel_path and tab.is_disabled("Undo")
+}
+
+test "the page's own Keyframes export is refused, and changes nothing" {
+  tab = open_page()
+  tab.click(role(:tab, "Keyframes"))
+  tab.click("Copy code")
+  pasted = tab.copied() else panic("it was copied")
+  import_text(tab, pasted)
+  expect reasons(tab) == ["Keyframes can't be imported, but the CSS export can."]
+  expect tab.value("Easing") == pasted
+  tab.click("Cancel")
+  expect drawn_curve(tab) == panel_path and tab.stored(:unsent, "design") is none
+  expect tab.is_disabled("Undo") and tab.is_disabled("Redo")
 }
 
 test "the keyboard alone can import, and no key changes the curve behind the box" {

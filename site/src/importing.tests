@@ -34,6 +34,13 @@ test "a time or an easing in a comment doesn't count" {
   expect hers.duration == 800
 }
 
+test "another easing beside keyframes is imported, and so is linear if they're in a comment" {
+  expect imported(`.a { animation: pop 300ms ease-out } @keyframes pop { to { scale: 2 } }`)
+    == imported("300ms ease-out")
+  hers = imported("/* @keyframes */ 200ms linear")
+  expect hers.duration == 200 and code(hers).contains("linear( 0 0%, 1 100% )")
+}
+
 fn duration(text: Str) -> Int { imported(text).duration }
 
 test duration {

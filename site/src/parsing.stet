@@ -17,6 +17,8 @@ pub fn easing_in(text: [Token]) -> Easing {
     :call("spring") => :spring(short_enough(spring(rest) else fail Refusal.bad_spring))
     // With a space before its bracket, a list of stops would pass for the keyword.
     :name("linear") if rest.first() == :mark('(') => fail Refusal.bad_stops
+    // There the motion is in the keyframes, and the keyword only joins them.
+    :name("linear") if text.has(:name("@keyframes")) => fail Refusal.keyframes
     :name(name) => :bezier(keyword(name) else fail Refusal.steps)
     else => fail Refusal.steps
   }

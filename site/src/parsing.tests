@@ -72,6 +72,23 @@ test "text with no easing, several or steps is refused" {
   for text in ["steps(4)", "step-start", "STEP-END"] { expect parsed(text) fails Refusal.steps }
 }
 
+test "keyframes are refused, but only if their one easing is the keyword linear" {
+  for text in ["linear;@KEYFRAMES a\{}", "@keyframes/**/a \{} .a \{ animation: a 1s Linear }"] {
+    expect parsed(text) fails Refusal.keyframes
+  }
+
+  for text in ["/* @keyframes */ linear", "linear // @keyframes", "@keyframes-2 keyframes linear"] {
+    expect parsed(text) == parsed("linear")
+  }
+
+  for easing in ["ease-out", "linear(0, 1)", "cubic-bezier(0, 0, 1, 1)"] {
+    expect parsed("{easing} @keyframes a \{}") == parsed(easing)
+  }
+
+  expect parsed("@keyframes a \{}") fails Refusal.no_easing
+  expect parsed("linear, ease @keyframes a \{}") fails Refusal.several
+}
+
 test "an invalid easing is refused" {
   for rest in [
     "1.2, 0, 0.5, 1)", "0, 0, -0.1, 1)", "0, 0, 1)", "0 0 1 1)", "0, 0, 1, 1", "0, 0, 1, 1%)",

@@ -5,6 +5,7 @@ pub type Refusal =
   | no_easing
   | several
   | steps
+  | keyframes
   | bad_bezier
   | bad_stops
   | bad_spring
@@ -22,6 +23,7 @@ pub fn Refusal.message(self) -> Text {
       "There's no easing in that text. Try ease-out, cubic-bezier(…), linear(…) or spring(…)."
     :several => "That text has several easings. Keep just the one that you want."
     :steps => "Steps can't be imported, since a curve can't jump."
+    :keyframes => "Keyframes can't be imported, but the CSS export can."
     :bad_bezier =>
       "That isn't valid: cubic-bezier(x1, y1, x2, y2) takes four numbers, with each x from 0 to 1."
     :bad_stops => "That isn't valid: linear(…) takes two stops or more, each a number with up to two percentages."
