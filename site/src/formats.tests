@@ -1,5 +1,8 @@
+import codec
 import json
-import ./samples { Sample }
+import sha256
+import ./presets { Preset }
+import ./samples { Sample, scattered }
 import ./stops { Stop, Tolerance }
 
 // Reads a number exactly, in units of one of its decimal places.
@@ -36,4 +39,19 @@ test "every format gives the stops exactly" (sample: Sample, tolerance: Toleranc
   css = Format.css.write(stops, 800)
   expect css.contains("linear(\n    0 0%,") and css.contains(",\n    1 100%\n  );")
   expect json.parse(Format.json.write(stops, 800)).at("duration").int() == 800
+}
+
+// The digest was taken before there were round figures.
+test "the usual export is just as it was, for 30 curves at six tolerances" {
+  shapes = Preset.all.map(preset => preset.curve()) + List.filled_by(23, i => scattered(i + 2, 0))
+  var code = ""
+  for shape in shapes {
+    for tolerance in [1, 4, 5, 10, 23, 50] {
+      stops = Stops.following(shape, tolerance)
+      for format in Format.all { code.add(format.write(stops, 800)) }
+    }
+  }
+
+  expect codec.hex(sha256.sha256(code))
+    == "9df35bcfd1ad75a15e2b648733634f43257b0da2d71d8ab92d8be23f94832a15"
 }
