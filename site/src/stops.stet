@@ -1,6 +1,7 @@
 // Turns a motion into a short list of stops, with a straight line from each to the next.
 import ./curve { Curve, Point, whole }
 import ./motion { Motion }
+import ./rounding
 import ./spot { Spot, from_thousandths }
 
 // A stop is counted in the last decimal places that are exported, so the line that's measured
@@ -21,7 +22,8 @@ pub type Stops { pub readonly list: List<Stop> }
   claim @list.size >= 2 and @list[0] == first_stop and @list[@list.size - 1] == last_stop
   claim every i in 1..@list.size { @list[i - 1].time < @list[i].time }
 
-pub fn Stops.following(curve: Curve, tolerance: Tolerance) -> Stops {
+// Round figures give way to these claims, on just the stops where the two clash.
+pub fn Stops.following(curve: Curve, tolerance: Tolerance, round_figures: Bool = false) -> Stops {
   claim stays_within(Motion(curve), result.list, tolerance)
   claim has_no_spare_stop(curve, Motion(curve), result.list, tolerance)
   claim every point in curve.points { is_kept(point, result.list) }
@@ -35,7 +37,13 @@ pub fn Stops.following(curve: Curve, tolerance: Tolerance) -> Stops {
     // A line may pass a smooth, moving point. The finish is never one, since rest comes after it.
     point = curve.points[index]
     if point.arriving.slope == point.leaving.slope and point.leaving.slope != 0 { continue }
-    more = stretch(motion, list[list.size - 1], stop_on(point), tolerance)
+    (from, to) = (list[list.size - 1], stop_on(point))
+    var more = stretch(motion, from, to, tolerance)
+    if round_figures {
+      more =
+        stretch(motion, from, to, tolerance, proposed: rounding.propose(motion, more, tolerance))
+    }
+
     list.extend(more[1..])
   }
 
@@ -43,7 +51,13 @@ pub fn Stops.following(curve: Curve, tolerance: Tolerance) -> Stops {
 }
 
 // Returns the stops from one that has to be there to the next, including both.
-fn stretch(motion: Motion, from: Stop, to: Stop, tolerance: Tolerance) -> List<Stop> {
+fn stretch(
+  motion: Motion,
+  from: Stop,
+  to: Stop,
+  tolerance: Tolerance,
+  proposed: [Stop] = [],
+) -> List<Stop> {
   require from.time < to.time
   claim result.size >= 2 and result[0] == from and result[result.size - 1] == to
   claim every i in 1..result.size { result[i - 1].time < result[i].time }
@@ -53,7 +67,7 @@ fn stretch(motion: Motion, from: Stop, to: Stop, tolerance: Tolerance) -> List<S
   while latest.time < to.time {
     invariant list.size >= 1 and list[0] == from and list[list.size - 1] == latest
 
-    latest = next_stop(motion, latest, to, tolerance)
+    latest = next_stop(motion, latest, to, tolerance, proposed)
 
     // The search doesn't try every time, so an earlier stop may turn out to reach this one.
     while list.size >= 2 and is_close(motion, list[list.size - 2], latest, tolerance) {
@@ -115,13 +129,24 @@ spec fn is_within(motion: Motion, from: Stop, to: Stop, tolerance: Tolerance) ->
 }
 
 // Finds the farthest stop that one line can reach, up to `end`. It tries whole percents first, and
-// only adds a decimal place while that could lengthen the line by a good part.
-fn next_stop(motion: Motion, from: Stop, end: Stop, tolerance: Tolerance) -> Stop {
+// only adds a decimal place while that could lengthen the line by a good part. There's no search if
+// a line can reach the next stop that's proposed.
+fn next_stop(
+  motion: Motion,
+  from: Stop,
+  end: Stop,
+  tolerance: Tolerance,
+  proposed: [Stop],
+) -> Stop {
   require from.time < end.time
   claim from.time < result.time and (result.time < end.time or result == end)
   claim is_within(motion, from, result, tolerance)
 
   if is_close(motion, from, end, tolerance) { return end }
+  if proposed.first_where(stop => from.time < stop.time < end.time) is some(next) {
+    if is_close(motion, from, next, tolerance) { return next }
+  }
+
   var best = from, limit = end.time
   for stride in [10_000, 1000, 100, 10, 1] {
     invariant best == from
@@ -169,7 +194,7 @@ pub fn Stop.spot(self) -> Spot {
   Spot { time: F64(@time) / F64(full_time), progress: F64(@progress) / F64(full_progress) }
 }
 
-fn is_close(motion: Motion, from: Stop, to: Stop, tolerance: Tolerance) -> Bool {
+pub fn is_close(motion: Motion, from: Stop, to: Stop, tolerance: Tolerance) -> Bool {
   motion.gap_from_line(from.spot(), to.spot()) <= from_thousandths(tolerance)
 }
 
