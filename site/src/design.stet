@@ -17,6 +17,7 @@ pub data Design {
   jolt_limit: JoltLimit = 25,
   band: Band = 20,
   tolerance: Tolerance = 10,
+  round_figures: Bool = false,
   // The easing that she imported, which is only there for comparison.
   original: Easing? = none,
 }
@@ -29,6 +30,13 @@ pub fn Design.without_original(self) -> Design {
   claim result.original is none and identical(Design { ..result, original: @original }, self)
 
   Design { ..self, original: none }
+}
+
+pub fn Design.with_round_figures(self, is_on: Bool) -> Design {
+  claim result.round_figures == is_on
+  claim identical(Design { ..result, round_figures: @round_figures }, self)
+
+  Design { ..self, round_figures: is_on }
 }
 
 // The speed that goes the whole way in the whole time, in percent per second.

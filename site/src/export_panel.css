@@ -1,4 +1,4 @@
-.export { --code-max-height: max(190px, min(100dvh, 1200px) - 520px) }
+.export { --code-max-height: max(190px, min(100dvh, 1200px) - 550px) }
 .choices { display: grid; align-content: start; gap: 10px }
 .output { display: grid; grid-template-columns: minmax(0, 1fr); align-content: start; gap: 10px }
 

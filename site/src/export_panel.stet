@@ -26,6 +26,7 @@ pub view ExportPanel() {
         </label>
       </header>
       <ToleranceSlider/>
+      <RoundFigures/>
       <p class="summary">
         <strong>"{workshop.stops.list.size} stops"</strong>
         <span class="hint">
@@ -81,6 +82,18 @@ view ToleranceSlider() {
       value={@tolerance}
       on.input={workshop.set_tolerance(value)}
     />
+  </label>
+}
+
+view RoundFigures() {
+  <label>
+    <input
+      type="checkbox"
+      role="switch"
+      checked={workshop.design.round_figures}
+      on.change={workshop.set_round_figures(checked)}
+    />
+    "Round figures"
   </label>
 }
 

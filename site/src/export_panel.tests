@@ -1,7 +1,7 @@
 import json
-import test_tabs { BrowserTab, css, open_tab, role }
+import test_tabs { BrowserTab, css, open_blank_tab, open_tab, role }
 import ./design { Design }
-import ./driving { enter, open_curve, open_page, path }
+import ./driving { drawn_curve, enter, import_text, open_curve, open_page, path, pull, style }
 import ./samples { one_segment, zigzag }
 
 with test_tabs
@@ -101,4 +101,126 @@ test "the stops' two measures share the card's width, so their words don't run t
 
   // The first of those takes about 85 pixels.
   expect tab.bounding_box(css(".export dl > :first-child")).width >= 120.0
+}
+
+fn code_as(tab: BrowserTab, choice: Str) -> Text {
+  tab.click(role(:tab, choice))
+  copy_code(tab)
+}
+
+// Returns each stop's time and progress in percent, and panics unless both are whole.
+fn round_stops(tab: BrowserTab) -> List<(Int, Int)> {
+  (_, some(rest)) = code_as(tab, "CSS").cut_text("linear( ") else panic("it has a list")
+  rest.cut_text("% )").0.split_text("%, ").list().map(stop => {
+    (progress, some(time)) = stop.cut(' ') else panic("a stop has two figures")
+    (whole, fraction) = progress.cut('.')
+    digits = (fraction else "").pad_end(2, fill: '0')
+    (some(percent), some(hundredths), 2) =
+      (time.to_int(), "{whole}{digits}".to_int(), digits.size) else panic("{stop} isn't round")
+    (percent, hundredths)
+  })
+}
+
+// Returns the stops, once the count, the graph and every format have agreed on them.
+fn expect_round_everywhere(tab: BrowserTab) -> List<(Int, Int)> {
+  found = round_stops(tab)
+  expect tab.texts(css(".summary strong")) == ["{found.size} stops"]
+  places = found.map(((time, progress)) => "{time * 10},{-progress * 10}")
+  expect path(tab, ".stop-dots") == places.map(place => "M{place} h0").join(" ")
+  expect path(tab, ".stop-lines") == "M{places.join(" L")}"
+
+  frames = found.map(((time, progress)) => "{time}% \{ translate: {progress}% }")
+  expect code_as(tab, "Keyframes").ends_with("slide \{ {frames.join(" ")} }")
+  pairs = found.map(((time, progress)) => "[{F64(time) / 100.0}, {F64(progress) / 100.0}]")
+  expect code_as(tab, "JSON")
+    .ends_with("[ {pairs.join(", ").replace(".0,", ",").replace(".0]", "]")} ] }")
+  tab.click("Save")
+  expect tab.downloads().last()?.text() == "{tab.copied() else ""}\n"
+  found
+}
+
+test "Round figures changes Panel's stops, and not its curve, measures or jolts" {
+  tab = open_page()
+  before = (drawn_curve(tab), tab.texts(css(".report, .speed-graph")))
+  expect not tab.is_checked("Round figures")
+  tab.click("Round figures")
+  found = expect_round_everywhere(tab)
+  expect found.size <= 18
+  expect (drawn_curve(tab), tab.texts(css(".report, .speed-graph"))) == before
+  expect ["18%", "619 ms", "684 %/s"].all(figure => tab.texts(css(".report dd")).has(figure))
+  expect tab.texts(css(".jolt strong")) == ["Point 3 jumps by 213 %/s"]
+
+  // The stops reach the band's edge at 76% of 800 ms.
+  expect found[found.size - 3..] == [(68, 94), (76, 98), (100, 100)]
+  expect measures(tab) == ["18%", "at 320 ms", "608 ms", "to ±2%"]
+}
+
+test "turning it off brings the usual stops back, and each turn is a step to undo" {
+  tab = open_page()
+  usual = copy_code(tab)
+  for _ in 0..2 { tab.click("Round figures") }
+
+  expect copy_code(tab) == usual and usual.contains(" 1.116 31.7%,") and tab.is_visible("13 stops")
+  tab.click("Undo")
+  expect tab.is_checked("Round figures") and round_stops(tab).has((33, 114))
+  tab.click("Undo")
+  expect not tab.is_checked("Round figures") and copy_code(tab) == usual
+  expect tab.is_disabled("Undo")
+}
+
+test "a preset leaves it on, and the preview plays the round stops" {
+  set_time_limit(120s)
+  tab = open_page()
+  for control in ["Round figures", "Ease", "Exported stops"] { tab.click(control) }
+
+  found = expect_round_everywhere(tab)
+  expect tab.is_checked("Round figures") and found.size <= 12
+  for (time, progress) in found {
+    tab.type("Playhead", figures.short(F64(time) / 100.0, 2))
+    expect style(tab, ".sliding", "left").is_near(F64(progress), 1e-6)
+  }
+}
+
+test "an import leaves it on" {
+  tab = open_page()
+  for control in ["Round figures", "Import", "Smooth it"] { tab.click(control) }
+
+  tab.type("Easing", "linear(0, 0.25 25% 75%, 1)")
+  tab.click("Import it")
+  expect tab.is_checked("Round figures")
+  expect code_as(tab, "JSON").ends_with("[ [0, 0], [0.25, 0.25], [0.75, 0.25], [1, 1] ] }")
+  expect code_as(tab, "Keyframes").contains(" 75% \{ translate: 25% } ")
+}
+
+test "the round stops follow her edits, even during a drag" {
+  set_time_limit(120s)
+  tab = open_page()
+  tab.click("Round figures")
+  enter(tab, "Progress", "110")
+  expect expect_round_everywhere(tab).has((40, 110))
+  tab.type("Tolerance", "50")
+  expect expect_round_everywhere(tab).size < 9
+
+  before = path(tab, ".stop-dots")
+  pull(tab, "Handle after point 1", 0.3, 0.0)
+  dragged = path(tab, ".stop-dots")
+  tab.pointer_up()
+  expect dragged != before and path(tab, ".stop-dots") == dragged
+  _ = expect_round_everywhere(tab)
+}
+
+test "Round figures works by keyboard, and by touch on a phone" {
+  tab = open_blank_tab()
+  tab.add_touch_screen()
+  tab.set_reduced_motion(true)
+  tab.visit("/")
+  tab.resize(340, 700)
+  tab.focus("Tolerance")
+  for key in ["tab", "space"] { tab.press(key) }
+
+  expect tab.is_focused("Round figures") and tab.is_checked("Round figures")
+  tab.press("ctrl+z")
+  expect not tab.is_checked("Round figures")
+  tab.tap("Round figures")
+  expect round_stops(tab).has((33, 114)) and not tab.overflows_horizontally(css("html"))
 }

@@ -31,7 +31,7 @@ fn read_back(format: Format, code: Str) -> List<Stop> {
 }
 
 test "every format gives the stops exactly" (sample: Sample, tolerance: Tolerance) {
-  stops = Stops.following(sample.curve(), tolerance)
+  stops = Stops.following(sample.curve(), tolerance, round_figures: each(false, true))
   for format in Format.all {
     expect read_back(format, format.write(stops, 800)) == stops.list
   }

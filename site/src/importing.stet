@@ -22,6 +22,7 @@ pub fn apply(edit design: Design, text: Str, style: Style) {
   claim design.jolt_limit == was.jolt_limit
     and design.band == was.band
     and design.tolerance == was.tolerance
+    and design.round_figures == was.round_figures
 
   words = tokens.of(text)
   easing = parsing.easing_in(words)

@@ -1,4 +1,4 @@
-import test_tabs
+import test_tabs { css }
 import ./driving { drawn_curve, ease_path, enter, open_page, panel_path }
 import ./paths
 import ./samples { scattered }
@@ -154,6 +154,34 @@ test "a well-formed link that breaks a rule is refused, and the work is kept" {
     expect drawn_curve(tab) == ease_path and tab.stored(:unsent, "design") == saved
     tab.click("Dismiss")
   }
+}
+
+test "Round figures and its stops outlast a reload, and go with a link" {
+  sender = open_page(browser: "sender")
+  for control in ["Round figures", "Two-step"] { sender.click(control) }
+
+  code = sender.texts(css(".export .output"))
+  sender.reload()
+  sender.click("Copy link")
+  (_, some(fragment)) = (sender.copied() else "").cut('#') else panic("the link has a fragment")
+  for tab in [sender, open_page(address: "/#{fragment}")] {
+    expect tab.is_checked("Round figures") and tab.texts(css(".export .output")) == code
+  }
+}
+
+test "a design and a link from before Round figures open with it off, and no warning" {
+  tab = open_page()
+  if each(true, false) {
+    tab.store(each(:unsent, :local), "design", sound_design)
+    tab.reload()
+  } else {
+    tab.click("Round figures")
+    tab.visit(link_to(sound_design))
+    tab.click("Open it")
+  }
+
+  expect tab.value("Duration") == "600" and not tab.is_checked("Round figures")
+  expect not tab.is_visible("Dismiss")
 }
 
 test "a link carries every figure of a curve of 24 points" {

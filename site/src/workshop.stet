@@ -47,7 +47,7 @@ pub live duration = @design.duration
 pub live motion = Motion(@curve)
 pub live peak = @motion.overshoot()
 pub live settling_time = @motion.settling_time(from_thousandths(@design.band))
-pub live stops = Stops.following(@curve, @design.tolerance)
+pub live stops = Stops.following(@curve, @design.tolerance, round_figures: @design.round_figures)
 pub live all_joins = joins.find(@curve, @duration, @design.jolt_limit)
 pub live jolts = @all_joins.filter(join => join.is_flagged)
 
@@ -114,6 +114,8 @@ pub fn set_band(percent: F64) {
 pub fn set_tolerance(tolerance: Tolerance) {
   change(Design { ..@design, tolerance }, run: :sliding)
 }
+
+pub fn set_round_figures(is_on: Bool) { change(@design.with_round_figures(is_on)) }
 
 fn set_curve(next: Curve) { change(Design { ..@design, curve: next }) }
 
