@@ -86,15 +86,32 @@ view ToleranceSlider() {
 }
 
 view RoundFigures() {
-  <label>
+  live is_on = workshop.design.round_figures
+
+  <label class="round-figures">
     <input
       type="checkbox"
       role="switch"
-      checked={workshop.design.round_figures}
+      checked={@is_on}
       on.change={workshop.set_round_figures(checked)}
     />
     "Round figures"
   </label>
+  if @is_on {
+    (on_points, others) = workshop.stops.count_not_round(workshop.curve)
+    <div class="roundness hint">
+      if on_points + others == 0 { <p>"Every stop is round."</p> }
+      if on_points > 0 {
+        <p>
+          {on_points.with_noun("corner or still point stays", "corners or still points stay")}
+          " exact, not round."
+        </p>
+      }
+      if others > 0 {
+        <p>"{others.with_noun("stop isn't", "stops aren't")} round, to keep the tolerance."</p>
+      }
+    </div>
+  }
 }
 
 table usage(choice: Format) -> Str {

@@ -224,3 +224,42 @@ test "Round figures works by keyboard, and by touch on a phone" {
   tab.tap("Round figures")
   expect round_stops(tab).has((33, 114)) and not tab.overflows_horizontally(css("html"))
 }
+
+fn notes(tab: BrowserTab) -> List<Text> { tab.texts(css(".roundness p")) }
+
+test "a corner or a still point that isn't round stays exact, and the card says so" {
+  set_time_limit(120s)
+  tab = open_page()
+  tab.click("Spring")
+  expect notes(tab).is_empty()
+  tab.click("Round figures")
+  expect copy_code(tab).contains(" 0.985 82%,")
+  expect notes(tab) == ["1 corner or still point stays exact, not round."]
+  enter(tab, "Time", "22.5")
+  expect copy_code(tab).contains(" 1.3 22.5%,")
+  expect notes(tab) == ["2 corners or still points stay exact, not round."]
+  tab.click("Round figures")
+  expect notes(tab).is_empty()
+}
+
+test "a tolerance that round stops can't keep is kept, and the card says so" {
+  tab = open_page()
+  tab.click("Round figures")
+  expect notes(tab) == ["Every stop is round."]
+  tab.type("Tolerance", "3")
+  long = copy_code(tab).words().list().filter(word => (word.cut('.').1 else "").size > 2)
+  expect long == ["0.054", "0.643", "0.876", "1.085"]
+  expect notes(tab) == ["4 stops aren't round, to keep the tolerance."]
+  expect tab.texts(css(".summary .hint")) == ["widest gap 0.3%"]
+}
+
+test "those notes don't resize the graph, or make the page taller than a laptop's window" {
+  tab = open_page()
+  tab.resize(1400, 760)
+  before = tab.bounding_box(css("#curve-plot"))
+  for control in ["Round figures", "Spring"] { tab.click(control) }
+
+  tab.type("Tolerance", "1")
+  expect notes(tab).size == 2 and tab.bounding_box(css("#curve-plot")) == before
+  expect tab.bounding_box(css(".workshop")).height <= 760.0
+}

@@ -115,7 +115,7 @@ fn nearest(level: F64, step: Int) -> Int {
 }
 
 // Counts the decimal places that a round stop wouldn't have.
-fn extra_digits(stop: Stop) -> Int {
+pub fn extra_digits(stop: Stop) -> Int {
   [10_000, 1000, 100, 10].count(step => stop.time % step != 0)
     + [100, 10].count(step => stop.progress % step != 0)
 }

@@ -34,9 +34,8 @@ pub fn Stops.following(curve: Curve, tolerance: Tolerance, round_figures: Bool =
     invariant list.size >= 1 and list[0] == first_stop
     invariant has_to_be_there(curve, list[list.size - 1])
 
-    // A line may pass a smooth, moving point. The finish is never one, since rest comes after it.
     point = curve.points[index]
-    if point.arriving.slope == point.leaving.slope and point.leaving.slope != 0 { continue }
+    if may_be_passed(point) { continue }
     (from, to) = (list[list.size - 1], stop_on(point))
     var more = stretch(motion, from, to, tolerance)
     if round_figures {
@@ -48,6 +47,11 @@ pub fn Stops.following(curve: Curve, tolerance: Tolerance, round_figures: Bool =
   }
 
   Stops { list }
+}
+
+// A line may pass a smooth, moving point. The finish is never one, since rest comes after it.
+fn may_be_passed(point: Point) -> Bool {
+  point.arriving.slope == point.leaving.slope and point.leaving.slope != 0
 }
 
 // Returns the stops from one that has to be there to the next, including both.
@@ -205,6 +209,23 @@ pub fn Stops.spots(self) -> List<Spot> {
   claim result[result.size - 1].time == 1.0 and result[result.size - 1].progress == 1.0
 
   @list.map(stop => stop.spot())
+}
+
+// Counts the stops that aren't round: those on a corner or a still point, and then the others.
+pub fn Stops.count_not_round(self, curve: Curve) -> (Int, Int) {
+  claim result.0 >= 0 and result.1 >= 0
+  claim result.0 + result.1 == @list.count(stop => not is_in_round_figures(stop))
+
+  not_round = @list.filter(stop => rounding.extra_digits(stop) > 0)
+  on_points = not_round.count(
+    stop => curve.points.any(point => not may_be_passed(point) and stop_on(point) == stop)
+  )
+  (on_points, not_round.size - on_points)
+}
+
+// Its time is a whole percent, and its progress is whole hundredths.
+spec fn is_in_round_figures(stop: Stop) -> Bool {
+  (stop.time * 100) % full_time == 0 and (stop.progress * 100) % full_progress == 0
 }
 
 // Returns the most that the lines stray from the motion at any time.
