@@ -23,6 +23,15 @@ data Route { cost: Cost, previous: Int }
 pub fn propose(motion: Motion, usual: [Stop], tolerance: Tolerance) -> List<Stop> {
   if usual.size == 2 { return usual }
   choices = choices_along(motion, usual, tolerance)
+
+  // The nearest choices usually do, and there are far fewer of them to search.
+  list = cheapest(choices.filter(choice => choice.cost.hundredths_off == 0), motion, tolerance)
+  if list[1..list.size - 1].all(stop => extra_digits(stop) == 0) { return list }
+  cheapest(choices, motion, tolerance)
+}
+
+// Returns the cheapest way from the first choice to the last.
+fn cheapest(choices: [Choice], motion: Motion, tolerance: Tolerance) -> List<Stop> {
   var routes = List<Route?>.filled(choices.size, none)
   routes[0] = Route { cost: Cost {}, previous: 0 }
   for index in 0..choices.size {
