@@ -73,9 +73,14 @@ The generated curves that the tests use have from 2 to 24 points, and reach ever
 **The list of stops is short,** but may not be the shortest. Any other stop is left out if the tolerance can be kept without it.
 
 - Proved: by that same measurement, no one stop could be left out, other than a corner or a still point (stops.stet).
-- Only tested: how it compares with the fewest lines that a search of the slow model's samples finds, with those points kept. A generated curve may have a third more and three besides, and a fixed set of 30 curves may have 8% more in all.
+- Only tested, with Round figures off: how it compares with the fewest lines that a search of the slow model's samples finds, with those points kept. A generated curve may have a third more and three besides, and a fixed set of 30 curves may have 8% more in all.
 
 **Round figures never changes your curve, its measures or its jolts, and the stops that you see and preview are the ones that you copy.**
+
+- Proved: the switch changes nothing else in the design (design.stet). The search for round stops only proposes them, so all that's proved of the stops above holds with it on too. The Export card's two counts add up to the stops that aren't round (stops.stet).
+- Only tested: that the stops are round. From one corner or still point to the next, they all are if any round list would keep the tolerance, which is compared with trying every line between round stops. Where some aren't, none of those could be swapped for round ones. From 0.6% up, every preset's are round, but for Spring's last turn.
+- Also only tested: that the search always gives a list; that it adds at most 15% to the stops of a fixed set of 30 curves, whose export with the switch off is just as it was; which reason a stop is counted under; and that the formats, the count, the dots and the preview agree, beside the same measures and jolts.
+- Timed by hand in Chromium: it adds a few milliseconds to an edit of a preset, and up to a tenth of a second on the busiest curve.
 
 **Adding a point never moves the curve by more than 0.5%** at any moment. Where one point can't keep the shape, a second comes with it, and a message says so. Yours is at the time that you chose and is selected, one Undo removes both, and neither makes or changes a jolt. If that isn't enough, or would pass 24 points, nothing changes, and the page says "A point there would change the curve's shape."
 
@@ -87,7 +92,7 @@ The generated curves that the tests use have from 2 to 24 points, and reach ever
 **An imported curve is within 1% of its original at every moment, or the import is refused and nothing changes.**
 
 - Checked on every call: the page measures the curve that its search proposes against the original, and it's proved that no import succeeds which fails that measurement (importing.stet). It bounds the gap between samples too, and knows a spring to within a millionth.
-- Proved: a refusal leaves the design as it was, and no import changes your jolt limit, band or tolerance (importing.stet). An imported curve is a curve like any other, so the proofs above cover its time and its stops.
+- Proved: a refusal leaves the design as it was, and no import changes your jolt limit, band, tolerance or Round figures (importing.stet). An imported curve is a curve like any other, so the proofs above cover its time and its stops.
 - Only tested: that the measurement ends and agrees with slow models, as does the gap that's shown; that the original is the easing in the text; a spring's motion, against small steps of Newton's law; Duration, and all that the table under Importing says; and the box and Undo.
 - Also only tested: that easings get accepted. Every preset's export is, both ways and at every tolerance, and so are generated springs of mass 1, stiffness 50 to 1000 and damping 10 to 50.
 - The search doesn't try every curve, so it may refuse where one exists, as for stops whose noise is nearly 1%. It also refuses easings that stay upright for long, such as `cubic-bezier(1, 0, 0, 1)` and `cubic-bezier(0, 1, 0, 1)`.
@@ -110,6 +115,7 @@ The rest is only tested. The overshoot, the settling time, the top speed and the
 - Speed is in percent of the way per second, so a shorter duration makes a jolt harder. The limit is a whole number, and a jump is rounded up when it's shown.
 - Duration is in milliseconds, and can also be typed as `300ms` or `0.3s`.
 - The tolerance, from 0.1% to 5%, is a difference in progress at the same moment.
+- A round stop is at the hundredth that's nearest the curve, and only moves off it to keep the figures round. So the stops' overshoot and settling time can differ a little from those with the switch off.
 - A motion has settled once it stays within a band around 100%, which starts at ±2%.
 - The Measures card describes the curve. The Export card gives the overshoot and the settling time of the stops as a browser would play them, with the same band, duration and rounding.
 - A curve has at most 24 points, at least 1% apart in time and between -100% and 200% in progress. A handle can be 100 times as steep as a steady motion, but not vertical. A figure that's out of range becomes the nearest that's allowed.
@@ -129,6 +135,7 @@ It's all in site/src.
 | Geometry | cubic, spot, motion, grip, drag, split and presets |
 | Reading an easing | tokens, parsing, refusal, easing and spring |
 | Searching for its curve | fit, knot and polish |
+| Searching for round stops | rounding |
 | Text and layout | formats, figures, paths and scale |
 | State | workshop, playback, sharing and commands |
 | Views | app, and the rest |
