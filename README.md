@@ -43,71 +43,82 @@ The easing itself then stays as the **original**: a dashed line on the Progress 
 
 ## The rules
 
-The generated curves that the tests use have from 2 to 24 points, and reach every limit. The slow model that they're compared with shares no code with the page's geometry (samples.tests).
+Each rule says how it's checked.
+
+- **Proved** means that it holds for every input.
+- **Checked on every call** means that the page measures its own answer, and it's proved never to use one that fails. The measuring itself is only tested: that it finishes, and that it agrees with a slow model of the curve.
+- **Only tested** means that it was tried on examples, and on generated curves of 2 to 24 points that reach every limit. The slow model shares no code with the page's geometry (samples.tests).
+
+The proofs are about the page's calculations. For every rule, it's only tested that your drags and settings reach those calculations, and that their answers are shown, played and written as code correctly. REVIEWS.md lists the bugs that a review found.
 
 **Time never runs backward, however a handle is dragged.**
 
-- Proved: every curve that the page can hold has its points in order and its handles inside their segments, and time never goes back along a segment, even where its handles cross (curve.stet, forward.stet). The curve's SVG path has exactly those times (paths.stet). The segments that are played follow them in floating point, where rounding can't set the time back by more than two trillionths of the animation, within a segment or at a join (played.stet).
-- Only tested: the heights that are drawn and played, finding the place on the curve for a given time, the playback clock, and that the page shows that path.
+- Proved: on every curve that the page can hold, the points are in order and time never goes back between them, even where two handles cross (curve.stet, forward.stet). The drawn line has exactly those times (paths.stet). In the played motion, rounding can't set the time back by more than two trillionths of the animation (played.stet).
+- Only tested: the progress that's drawn and played at each time, and the playback clock.
 
 **The stops start at exactly zero progress and end at exactly one.**
 
-- Proved: that holds for the numbers that are handed to each format, and the stops' times only increase (stops.stet).
-- Only tested: writing those numbers as code, by reading each format back.
+- Proved: they do, and their times only increase (stops.stet).
 
-**A join is flagged whenever the speeds on its two sides differ by more than your limit,** and at no other time. That has two limits. Jolts belong to the curve's joins, so the exported stops' own changes of speed aren't flagged. And only the speeds exactly at a join are compared, so a quick change just beside one isn't flagged either.
+**A join is flagged whenever the speeds on its two sides differ by more than your limit,** and at no other time. Only the speeds exactly at the curve's joins are compared. So a quick change just beside a join isn't flagged, and nor are the exported stops' own changes of speed. Where a handle is very short, as at the start of an imported `ease-out`, Smooth clears the flag but barely changes the motion.
 
-- Proved, with no rounding, for the slopes that a point stores. So is that a join has its point's time, that its two speeds are the nearest whole numbers, that its jump is the exact difference rounded up, and that a point which is kept smooth is never flagged (joins.stet). Those slopes are the speeds that the played segments report at their ends, to a millionth of a steady speed (join_speeds.stet).
-- Only tested: that those are also the speeds that you'd clock from the motion's places, and that the page lists and marks the flagged joins.
+- Proved: just those joins are flagged, and a point that's kept smooth never is. Each has its point's time, its two speeds to the nearest whole number, and their difference rounded up (joins.stet). The speeds that are compared are the ones that the played motion reports there, to within rounding (join_speeds.stet).
+- Only tested: that the motion really moves at the speeds that it reports.
 
 **The stops follow the curve within your tolerance.**
 
-- Checked on every call: the page measures each line's gap from the curve, and it's proved that no line is returned which fails that measurement (stops.stet). If even a line that lasts a millionth of the animation failed, the page would panic.
-- Only tested: that the measurement agrees with the slow model, and that the panic never comes. On the sharpest curves, such a line uses under half of the finest tolerance.
+- Checked on every call: each line from one stop to the next is measured against the curve (stops.stet).
+- Only tested: that such lines are always found. If even a line that lasts a millionth of the animation strayed too far, the page would panic. On the sharpest curves, such a line uses under half of the finest tolerance.
 
-**Every corner, and every point where the motion is still, is among the stops, exactly.** Those are the points whose two speeds differ at all, or are both zero. That's so in every format and at every tolerance, with Round figures on or off, whatever the jolt limit and the duration.
+**Every corner, and every point where the motion is still, is among the stops, exactly.** Those are the points whose two speeds differ at all, or are both zero. A peak between two points isn't a point, so it's only kept to within the tolerance.
 
-- Proved: the list has a stop with exactly the time and the progress of each such point (stops.stet).
-- Only tested: writing that list as code. A peak between two points isn't a point, so it's only kept to within the tolerance.
+- Proved: each has a stop with exactly its time and progress, whatever your settings (stops.stet).
 
-**The list of stops is short,** but may not be the shortest. Any other stop is left out if the tolerance can be kept without it.
+**The list of stops is short,** but may not be the shortest.
 
-- Proved: by that same measurement, no one stop could be left out, other than a corner or a still point (stops.stet).
-- Only tested, with Round figures off: how it compares with the fewest lines that a search of the slow model's samples finds, with those points kept. A generated curve may have a third more and three besides, and a fixed set of 30 curves may have 8% more in all.
+- Proved: apart from corners and still points, no one stop could be left out without breaking the tolerance, as the page measures it (stops.stet).
+- Only tested: how near it comes to the shortest list that a slow search finds, with Round figures off. The tests allow any one curve a third more stops plus three, and a fixed set of 30 curves 8% more in all.
 
 **Round figures never changes your curve, its measures or its jolts, and the stops that you see and preview are the ones that you copy.**
 
-- Proved: the switch changes nothing else in the design (design.stet). The search for round stops only proposes them, so all that's proved of the stops above holds with it on too. The Export card's two counts add up to the stops that aren't round (stops.stet).
-- Only tested: that the stops are round. From one corner or still point to the next, they all are if any round list would keep the tolerance, which is compared with trying every line between round stops. Where some aren't, none of those could be swapped for round ones. From 0.6% up, every preset's are round, but for Spring's last turn.
-- Also only tested: that the search always gives a list; that it adds at most 15% to the stops of a fixed set of 30 curves, whose export with the switch off is just as it was; which reason a stop is counted under; and that the formats, the count, the dots and the preview agree, beside the same measures and jolts.
+- Proved: the switch changes nothing else in the design (design.stet), and all that's proved of the stops above holds with it on too. The Export card's two counts add up to the number of stops that aren't round (stops.stet).
+- Only tested: that the formats, the count, the dots and the preview have the same stops, and that the measures and the jolts don't change.
+- Only tested: that the stops are round. Between one corner or still point and the next, they all are if any round list would keep the tolerance. Otherwise, no stop with more digits could be swapped for round ones. From 0.6% up, every preset's are round, apart from Spring's last turn.
+- Only tested: that the search for round stops always gives a list, and that the card gives the right reason for a stop that isn't round. Over a fixed set of 30 curves, the switch adds at most 15% to the stops, and with it off their export is as it was before there was a switch.
 - Timed by hand in Chromium: it adds a few milliseconds to an edit of a preset, and up to a tenth of a second on the busiest curve.
 
 **Adding a point never moves the curve by more than 0.5%** at any moment. Where one point can't keep the shape, a second comes with it, and a message says so. Yours is at the time that you chose and is selected, one Undo removes both, and neither makes or changes a jolt. If that isn't enough, or would pass 24 points, nothing changes, and the page says "A point there would change the curve's shape."
 
-- Checked on every call: the page measures the divided segment against the old one, and it's proved that no curve is returned which fails that measurement (split.stet).
+- Checked on every call: the new curve is measured against the old one (split.stet).
 - Proved: your point is at your time, the one or two new points are kept smooth, no old point moves or changes its speeds, and no other segment changes (split.stet).
-- Only tested: that the measurement ends and agrees with the slow model; the messages, the selection and Undo; and that points get accepted. Every preset and `cubic-bezier(0.87, 0, 0.13, 1)` take one at every whole percent that isn't too close to another.
-- The page tries every length for a lone point's handles, and then every time in the segment for a second point. It doesn't try every mix of handles, so on a nearly upright curve it may bring a second point, or refuse, where some other mix would have done.
+- Only tested: the messages, the selection, Undo, and that points get accepted. Every preset and `cubic-bezier(0.87, 0, 0.13, 1)` take one at every whole percent that isn't too close to another.
+- The page doesn't try every mix of handles. So on a nearly upright curve it may bring a second point, or refuse, where some other mix would have done.
 
 **An imported curve is within 1% of its original at every moment, or the import is refused and nothing changes.**
 
-- Checked on every call: the page measures the curve that its search proposes against the original, and it's proved that no import succeeds which fails that measurement (importing.stet). It bounds the gap between samples too, and knows a spring to within a millionth.
-- Proved: a refusal leaves the design as it was, and no import changes your jolt limit, band, tolerance or Round figures (importing.stet). An imported curve is a curve like any other, so the proofs above cover its time and its stops.
-- Only tested: that the measurement ends and agrees with slow models, as does the gap that's shown; that the original is the easing in the text; a spring's motion, against small steps of Newton's law; Duration, and all that the table under Importing says; and the box and Undo.
-- Also only tested: that easings get accepted. Every preset's export is, both ways and at every tolerance, and so are generated springs of mass 1, stiffness 50 to 1000 and damping 10 to 50.
-- The search doesn't try every curve, so it may refuse where one exists, as for stops whose noise is nearly 1%. It also refuses easings that stay upright for long, such as `cubic-bezier(1, 0, 0, 1)` and `cubic-bezier(0, 1, 0, 1)`.
+- Checked on every call: the curve is measured against the original, which is the easing as the page read it (importing.stet).
+- Only tested: that the page reads your text correctly. If it misreads an easing, the curve, the dashed line and the gap all agree with each other, and are all wrong. REVIEWS.md has two such cases.
+- Proved: a refusal leaves the design as it was, and no import changes your jolt limit, Settled within, tolerance or Round figures (importing.stet). The rules above hold for an imported curve as for any other.
+- Only tested: a spring's motion, against small steps of Newton's law; the gap that's shown; Duration; all that the table under Importing says; and the box and Undo.
+- Only tested: that easings get accepted. Every preset's CSS export is, at every tolerance and with Smooth it on or off. So are generated springs of mass 1, stiffness 50 to 1000 and damping 10 to 50.
+- The search doesn't try every curve, so it may refuse where one exists, as for stops that wobble by nearly 1%. It also refuses easings that stay upright for long, such as `cubic-bezier(1, 0, 0, 1)` and `cubic-bezier(0, 1, 0, 1)`.
 - Timed by hand in Chromium: most answers take a tenth of a second, and the slowest that was found, for 500 noisy stops, took one second.
 
 **Keeping or forgetting an original never changes your curve's measures, jolts or exported code.**
 
 - Proved: forgetting it changes nothing else in the design (design.stet).
-- Only tested: that the page shows the same measures, jolts and code with it and without it.
+- Only tested: that the measures, the jolts and the code are the same with it and without it.
 
-It's also proved that moving, smoothing or removing a point, or setting a handle, moves no other point and changes no other join's speeds, and that setting one handle of a corner leaves the other alone (curve.stet). Turning a drag into a handle's figures is only tested.
+**Editing one point leaves the others alone.**
 
-A design from a link or from the browser's storage is checked against the rules as it's read, and refused if it breaks one. A refused link says so, and after a refused saved design, the page opens on Panel and says that it has started afresh. Links are tested on both sides of the limits.
+- Proved: moving, smoothing or removing a point, or setting a handle, moves no other point and changes no other join's speeds. Setting one handle of a corner leaves its other handle alone (curve.stet).
 
-The rest is only tested. The overshoot, the settling time, the top speed and the speed graph's readings are compared with the slow model, and the stops' own measures with sums on their figures. Page tests cover that a point or a handle follows the pointer, that Escape or the window's loss of focus abandons a drag, that a drag finishes an entry in a field, that a touch on a phone takes the knob that it's on, that the keyboard reaches every point's figures, that a preset asks first, and undo, saving and links. The design is saved in an area that outlasts a crash of the browser, though a real crash was only tried by hand.
+**The rest is only tested.**
+
+- The overshoot, the settling time, the top speed and the speed graph are compared with the slow model. The stops' own overshoot and settling time are compared with sums on their figures.
+- A design from a link or from the browser's storage is refused if it breaks a rule. A refused link says so. After a refused saved design, the page opens on Panel and says that it has started afresh. Links are tested on both sides of the limits.
+- A point or a handle follows the pointer, and a touch on a phone takes the one that it's on. A drag finishes an entry in a field, and is abandoned by Escape or when the window loses the focus. The keyboard reaches every point's figures.
+- A preset asks first, and undo, saving and links work. The saved design outlasts a crash of the browser, though a real crash was only tried by hand.
 
 ## What was decided
 
