@@ -47,3 +47,45 @@ Each of these follows README.md or a ticket, but could hurt her.
 - **Some keyframes still become a straight line.** That's so with `@-webkit-keyframes`, and in minified CSS where a `url(//…)` comes before `@keyframes`, since `//` hides the rest of the line. A `//` in base64 data hid a second easing in the same way, so the text was accepted.
 - **`Ease Out` and `Ease In Out`,** as design tools write them, both import as plain `ease`, with no warning.
 - **The first time in the text may not be the easing's.** `transition: opacity 200ms, transform 600ms ease-in` sets Duration to 200, and a `transition-delay: 50ms` that comes first sets it to 50.
+
+## 2027-01-08, second review, of 341f3a6
+
+The code is as it was for the review above, so its four bugs are still open. This one looked at editing, the keyboard, the preview and the ways out of the page.
+
+### What was tried
+
+All of it was on the built page, in Chromium. Phones, languages and high contrast were emulated.
+
+- About 3,300 tries at adding a point, on generated curves, measured with a separate model. None moved the curve by more than 0.5% or changed a jolt, and the slowest took 0.2 seconds.
+- 29 random sessions of 45 drags, keys, entries and imports. Time never ran backward, and undoing all, redoing all and reloading each gave the right page. In drags at six window sizes, the graph held still.
+- Save against Copy in every format, copying up to 498 stops by selecting them, and Chromium's playing of 40 Keyframes exports. All were right, and so was the playback clock, in slow motion too.
+- Figures typed in six languages, a tab that was frozen or left and come back to, blocked storage, damaged links, and a link that arrives while a question is open. No work was lost without a warning.
+- About 110 well-known and generated easings, and a 1 MB style sheet, which took a second. Also shortcuts with the focus on many controls, and double clicks on buttons, which with the shortcuts found the two bugs.
+
+### Bugs, worst first
+
+**1. After she adds a point by keyboard, Enter and the arrow keys change a different point.**
+
+- Input: on a fresh page, Tab to Point 3, the corner at time 68, or click it. Press `A`, which adds a point at time 20 and shows it as selected. Press Shift+Up.
+- Right answer: the new point rises from 74.3 to 79.3. README.md says that a new point is selected, and that the arrow keys move a point and Enter goes to its figures. Moving the corner that she was on could be defended too.
+- What it did: raised the peak at time 40 from 118 to 123, so the overshoot went from 18% to 23%. That's neither the new point nor the one that she was on.
+- Enter goes to the same wrong point: `A`, Enter, `25`, Enter moves the peak from time 40 to 25. Delete straight after `A` does take the new point, so the keys disagree about which one is meant.
+- `I` also leaves the keys off the new point. From Point 2 with the playhead at 85%, `I` selects the new Point 4, and Up then moves Point 2. Undo reverses each of these.
+
+**2. A double click on "Keep mine" or "Replace it" adds a point to her curve.** This one is small.
+
+- Input: in a window of 1920 by 1080, set Point 2's time to 30, click Ease, and double-click "Keep mine".
+- Right answer: her four points stay as they are. README.md says that declining changes nothing.
+- What it did: added a fifth point, at time 82.4, with no message, and saved it. The shape stays, but the point is still there after a reload. "Replace it" likewise gives Ease with three points.
+- It depends on the window. It also happened at 1920 by 950, and with a double tap on a phone of 390 by 664, but not at six other sizes.
+
+### For the owner to decide
+
+No rule forbids these, but each could hurt her.
+
+- **Putting a point back doesn't put the curve back.** On Panel, mistype Point 2's time as 4, and correct it to 40. Its handles stay squeezed, so the curve is 19.7% away from what it was, and the top speed is 409 %/s and not 684. Adding a point and then removing it moves Panel by 16.2%, and Wind-up by 20.6%. Only Undo restores the shape.
+- **Smooth it can add an overshoot.** `linear(0, 1 80%, 1)` never passes its target, but its import does, and exports `1.009 85.5%`. That's within the 1%, and the Measures card shows it, but a 1000 px panel would go 9 px too far.
+- **The Slide box leaves its frame on a large overshoot.** It's cut off from about 140%, and gone at 160% or at -45%, though points may go from -100% to 200%. At the first peak of `spring(1, 100, 3)`, neither it nor the original's box can be seen.
+- **With high contrast on, the preview is empty.** Under forced colors, light or dark, none of the four samples' boxes can be seen, and nor can the playheads or the chosen preset's name.
+- **Some shipped easings, and some of the page's own exports, can't be imported.** README.md allows this for steep ones, but gives only extreme examples. `cubic-bezier(0.9, 0.1, 1, 0.2)` and `cubic-bezier(0, 1, 0.5, 1)` are refused. Of 50 presets that were given three random drags, 12 had a CSS export that was refused with Smooth it off, and one of those with it on too.
+- **Separate moves of the tolerance slider are one step to undo.** After a drag from 1% to 3.1%, and a click at 2.6% three seconds later, Undo goes straight to 1%.
