@@ -71,6 +71,46 @@ test "a refusal gives its reason, keeps her text, and leaves the design, Undo an
   expect drawn_curve(tab) == panel_path and tab.is_disabled("Undo")
 }
 
+test "a setting that's named ease, or an easing in separate words, is refused and changes nothing" {
+  set_time_limit(120s)
+  tab = open_page()
+  tab.click("Import")
+  keywords = "ease-in, ease-out or ease-in-out"
+  refused = [
+    (`gsap.to(".box", { x: 100, duration: 1, ease: "bounce.out" })`, "no easing"),
+    (`transition={{ duration: 0.3, ease: [0.34, 1.56, 0.64, 1] }}`, "no easing"),
+    (`{ "ease": "bounce.out" }`, "no easing"),
+    (`<Motion ease="backOut" />`, "no easing"),
+    ("const ease = [0.34, 1.56, 0.64, 1]", "no easing"),
+    ("Ease Out", keywords),
+    ("Ease In Out", keywords),
+    ("Ease in and out", keywords),
+    (`open ? "ease-out" : "ease-in"`, "several easings"),
+  ]
+
+  for (pasted, words) in refused {
+    tab.paste("Easing", pasted)
+    tab.click("Import it")
+    expect reasons(tab).any(reason => reason.contains(words)) and tab.value("Easing") == pasted
+    expect drawn_curve(tab) == panel_path and tab.stored(:unsent, "design") is none
+    tab.type("Easing", "")
+  }
+
+  tab.click("Cancel")
+  expect tab.is_disabled("Undo") and tab.is_disabled("Redo")
+}
+
+test "the value of a setting that's named ease is imported" {
+  tab = open_page()
+  import_text(tab, `{ ease: "cubic-bezier(0.34, 1.56, 0.64, 1)" }`)
+  expect tab.texts(css(".report dd"))[0] == "9.8%"
+  import_text(tab, `{ "ease": "ease-out" }`)
+  expect jolts(tab) == ["Start jumps by 216 %/s"]
+  import_text(tab, "transition: opacity 200ms ease;")
+  expect drawn_curve(tab) == "M0,0 C250,-100 250,-1000 1000,-1000"
+    and tab.value("Duration") == "200"
+}
+
 test "the page's own Keyframes export is refused, and changes nothing" {
   tab = open_page()
   tab.click(role(:tab, "Keyframes"))
