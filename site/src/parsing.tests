@@ -72,6 +72,75 @@ test "text with no easing, several or steps is refused" {
   for text in ["steps(4)", "step-start", "STEP-END"] { expect parsed(text) fails Refusal.steps }
 }
 
+table Word    | spelling: Str {
+  linear      | "linear"
+  ease        | "ease"
+  capitals    | "EASE"
+  ease_in     | "ease-in"
+  ease_out    | "Ease-Out"
+  ease_in_out | "ease-in-out"
+  step_start  | "step-start"
+  step_end    | "step-end"
+  other       | "bounce.out"
+}
+
+table Layout  | template: Str {
+  declaration | "NAME: VALUE;"
+  minified    | "NAME:VALUE;"
+  property    | `{ NAME: "VALUE" }`
+  json        | `{"NAME":"VALUE"}`
+  quoted      | "'NAME': 'VALUE',"
+  attribute   | `<Motion NAME="VALUE" />`
+  assignment  | "const NAME /* curve */\n  = 'VALUE'"
+  quoted_key  | `"NAME" = "VALUE"`
+  choice      | `NAME: open ? "VALUE" : null,`
+}
+
+type Value = word(Word) | stops | array
+
+fn Value.spelling(self) -> Str {
+  match self {
+    :word(word) => word.spelling
+    :stops => "linear(0, 0.8, 1)"
+    :array => "[0.34, 1.56, 0.64, 1]"
+  }
+}
+
+data Setting { name: Word, layout: Layout, value: Value }
+
+fn outcome(text: Str) -> Text {
+  json.encode(parsed(text) catch refusal { return refusal.message() })
+}
+
+test "settings are read just as their values alone are, whatever they're named" (
+  first: Setting,
+  others: List<Setting>,
+) {
+  for settings in [[first][..], others[..]] {
+    written = settings.map(
+      it => it.layout.template
+        .replace("NAME", it.name.spelling)
+        .replace("VALUE", it.value.spelling())
+    )
+    expect outcome(written.join("\n"))
+      == outcome(settings.map(it => it.value.spelling()).join(", "))
+  }
+}
+
+test "however a design tool spells an easing in separate words, she's told the keywords" {
+  name =
+    each("ease in", "Ease Out", "EASE IN OUT", "Ease In-Out", "Ease in and out", "Ease Out Back")
+  around = each("_", `"_"`, "Easing: _, 300ms", "_: 300ms", "_(0.3s)", "_.", "linear, _", "_ = 1")
+  text = around.replace("_", name.replace(" ", each(" ", "\n  ", "\u{a0}", "/**/")))
+  expect outcome(text).contains("ease-in, ease-out or ease-in-out")
+}
+
+test "ease is still itself beside any other word" {
+  text =
+    each("ease infinite", "ease outline", "ease in-view", "ease, in 1s", "in ease", "ease 1s out")
+  expect parsed(text) == parsed("ease")
+}
+
 test "keyframes are refused, but only if their one easing is the keyword linear" {
   for text in ["linear;@KEYFRAMES a\{}", "@keyframes/**/a \{} .a \{ animation: a 1s Linear }"] {
     expect parsed(text) fails Refusal.keyframes
