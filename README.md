@@ -29,6 +29,11 @@ Two of the rules below come before it, and the Export card says how many stops e
 
 **Import** opens a box for pasted text, and replaces your curve with the one easing in it. The text may be a whole declaration or this page's CSS export, in either letter case. Comments, and parts of longer names, don't count. One Undo reverses the whole import.
 
+The page doesn't read scripts, and only looks in them for an easing that's written as in the table below. Two rules keep it from taking the word "ease" for one.
+
+- A keyword is a setting's name, and no easing, when a colon follows it directly (`ease:` or `"ease":`), or when `=` comes next. So `{ ease: "bounce.out" }` has no easing, and `{ ease: "ease-out" }` has one.
+- `ease` followed by the separate word `in` or `out`, as in `Ease Out` or `Ease In-Out`, is refused. The reason says to write `ease-in`, `ease-out` or `ease-in-out`.
+
 | Easing | The curve that you get |
 |-|-|
 | `linear`, `ease`, `ease-in`, `ease-out`, `ease-in-out` or `cubic-bezier(…)` | It starts and finishes at the easing's true speeds, or the nearest allowed, and any inner point is smooth. Keywords give two points, as do figures of up to two decimals with x from 0.05 to 0.95 and y from -1 to 2. |
@@ -97,7 +102,7 @@ The proofs are about the page's calculations. For every rule, it's only tested t
 **An imported curve is within 1% of its original at every moment, or the import is refused and nothing changes.**
 
 - Checked on every call: the curve is measured against the original, which is the easing as the page read it (importing.stet).
-- Only tested: that the page reads your text correctly. If it misreads an easing, the curve, the dashed line and the gap all agree with each other, and are all wrong. REVIEWS.md has two such cases.
+- Only tested: that the page reads your text correctly. If it misreads an easing, the curve, the dashed line and the gap all agree with each other, and are all wrong. Generated settings are read just as their values alone are, whatever they're named.
 - Proved: a refusal leaves the design as it was, and no import changes your jolt limit, Settled within, tolerance or Round figures (importing.stet). The rules above hold for an imported curve as for any other.
 - Only tested: a spring's motion, against small steps of Newton's law; the gap that's shown; Duration; all that the table under Importing says; and the box and Undo.
 - Only tested: that easings get accepted. Every preset's CSS export is, at every tolerance and with Smooth it on or off. So are generated springs of mass 1, stiffness 50 to 1000 and damping 10 to 50.

@@ -8,8 +8,10 @@ import ./tokens { Token }
 
 // Fails with a Refusal.
 pub fn easing_in(text: [Token]) -> Easing {
-  at = text.find_where(begins_easing) else fail Refusal.no_easing
-  if text.count(begins_easing) > 1 { fail Refusal.several }
+  starts = List.filled_by(text.size, at => at).filter(at => begins_easing(text[at..]))
+  if starts.any(at => begins_separate_words(text[at..])) { fail Refusal.separate_words }
+  at = starts.first() else fail Refusal.no_easing
+  if starts.size > 1 { fail Refusal.several }
   rest = text[at + 1..]
   match text[at] {
     :call("cubic-bezier") => :bezier(bezier(rest) else fail Refusal.bad_bezier)
@@ -24,12 +26,21 @@ pub fn easing_in(text: [Token]) -> Easing {
   }
 }
 
-fn begins_easing(token: Token) -> Bool {
-  match token {
-    :call("cubic-bezier" | "linear" | "spring" | "steps") | :name("step-start" | "step-end") => true
-    :name(name) => keyword(name) is not none
+// A keyword that's a label, or is given a value by `=`, is only the name of a setting.
+fn begins_easing(text: [Token]) -> Bool {
+  match text {
+    [:name(_), :mark('='), ..] | [:name(_), :mark('"' | '\''), :mark('='), ..] => false
+    [:call("cubic-bezier" | "linear" | "spring" | "steps"), ..] => true
+    [:name("step-start" | "step-end"), ..] => true
+    [:name(name), ..] => keyword(name) is not none
     else => false
   }
+}
+
+// Design tools write "Ease Out", which isn't CSS's `ease`.
+fn begins_separate_words(text: [Token]) -> Bool {
+  [:name("ease"), :name(word) | :call(word) | :label(word), ..] = text else return false
+  word is "in" | "out" | "in-out"
 }
 
 table keyword(name: Str) -> Bezier? {

@@ -4,6 +4,7 @@ import ./figures { percent, short }
 pub type Refusal =
   | no_easing
   | several
+  | separate_words
   | steps
   | keyframes
   | bad_bezier
@@ -22,6 +23,7 @@ pub fn Refusal.message(self) -> Text {
     :no_easing =>
       "There's no easing in that text. Try ease-out, cubic-bezier(…), linear(…) or spring(…)."
     :several => "That text has several easings. Keep just the one that you want."
+    :separate_words => "Write that easing with hyphens, as ease-in, ease-out or ease-in-out."
     :steps => "Steps can't be imported, since a curve can't jump."
     :keyframes => "Keyframes can't be imported, but the CSS export can."
     :bad_bezier =>

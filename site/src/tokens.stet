@@ -1,7 +1,8 @@
 // Cuts text into names and numbers, much as CSS does.
 
-// A call is a name with an opening bracket straight after it. A bare number's unit is empty.
-pub type Token = name(Text) | call(Text) | number(amount: F64, unit: Text) | mark(u8)
+// A call is a name with an opening bracket straight after it. A label has a colon there, or after
+// its closing quote. A bare number's unit is empty.
+pub type Token = name(Text) | call(Text) | label(Text) | number(amount: F64, unit: Text) | mark(u8)
 
 const digits = ascii_set("0123456789")
 
@@ -42,7 +43,12 @@ fn first_token(bytes: [u8]) -> (Token, Int) {
   size = name_size(bytes)
   if size == 0 { return (:mark(bytes[0]), 1) }
   name = bytes[..size].utf8_lossy()
-  if bytes.get(size) == '(' { (:call(name), size + 1) } else { (:name(name), size) }
+  match bytes[size..] {
+    ['(', ..] => (:call(name), size + 1)
+    [':', ..] => (:label(name), size + 1)
+    ['"' | '\'', ':', ..] => (:label(name), size + 2)
+    else => (:name(name), size)
+  }
 }
 
 // Returns zero if there's no number here.

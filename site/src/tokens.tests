@@ -1,7 +1,13 @@
-test "text is cut into names, calls, numbers and marks, in lower case" {
+test "text is cut into names, calls, labels, numbers and marks, in lower case" {
   expect of("--A:Linear(-.5e1 25%,+2)\u{a0}0.3S") == [
-    :name("--a"), :mark(':'), :call("linear"), :number(-5.0, ""), :number(25.0, "%"), :mark(','),
+    :label("--a"), :call("linear"), :number(-5.0, ""), :number(25.0, "%"), :mark(','),
     :number(2.0, ""), :mark(')'), :number(0.3, "s"),
+  ]
+}
+
+test "a name is only a label if its colon follows directly" {
+  expect of(`"a": b : "c" :`) == [
+    :mark('"'), :label("a"), :name("b"), :mark(':'), :mark('"'), :name("c"), :mark('"'), :mark(':'),
   ]
 }
 
