@@ -106,6 +106,19 @@ test "a refusal says what's wrong" {
   expect reason(text).contains(words)
 }
 
+test "a wait and then a jump is refused, and a wait and then a climb is kept" {
+  (list, time) = each(
+    ("0 50% 50%, 1 50% 100%", 0.5),
+    ("0 0% 50%, 1 50% 100%", 0.5),
+    ("0 30%, 0 30%, 0.5 30%, 1", 0.3),
+    ("0 40%, 0 20%, 0.5 30%, 1", 0.4),
+  )
+  expect imported("linear({list})", style: each(Style.all)) fails Refusal.jumps_at(at)
+    and at == time
+  expect code(imported("linear(0 50% 50%, 1)", style: :straight))
+    .contains("linear( 0 0%, 0 50%, 1 100% )")
+}
+
 type Percent = Int where -20 <= it <= 120
 type Hundredths = Int where -120 <= it <= 220
 data Written { progress: Hundredths, from: Percent?, to: Percent? }
