@@ -1,4 +1,5 @@
 import json
+import ./browser_stops { css_of, every_list, first_miss }
 import ./figures
 import ./formats { Format }
 import ./joins
@@ -117,6 +118,21 @@ test "a wait and then a jump is refused, and a wait and then a climb is kept" {
     and at == time
   expect code(imported("linear(0 50% 50%, 1)", style: :straight))
     .contains("linear( 0 0%, 0 50%, 1 100% )")
+}
+
+test "a list of stops gives a curve within 1% of what a browser plays, or is refused" {
+  set_time_limit(120s)
+  heights: List<F64> =
+    each([0.0, 1.0], [0.0, 0.0, 1.0], [0.0, 0.015, 1.0], [0.0, 0.985, 1.0], [0.0, 1.0, 1.0])
+  style = each(Style.all)
+  var accepted = 0
+  for list in every_list(heights) {
+    motion = Motion((imported(css_of(list), style: style) catch _ { continue }).curve)
+    accepted += 1
+    expect first_miss(list, 0.01 + 1e-8, time => motion.progress_at(time)) == none
+  }
+
+  expect accepted >= 10
 }
 
 type Percent = Int where -20 <= it <= 120

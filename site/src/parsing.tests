@@ -1,4 +1,5 @@
 import json
+import ./browser_stops { css_of, every_list, first_miss }
 import ./figures { short }
 
 fn parsed(text: Str) -> Easing { easing_in(tokens.of(text)) }
@@ -53,6 +54,14 @@ test timed {
   "5 20%, 0 20%, 1"            => "0 0%, 0 20%, 1 100%"
   "5, 0 0%, 1"                 => "0 0%, 1 100%"
   "0, 1 100%, 0.5"             => "0 0%, 1 100%, 0.5 100%"
+}
+
+test "every list of up to four stops is read as a browser plays it, however many share a time" {
+  set_time_limit(120s)
+  for list in every_list([0.1, 0.7, 0.3, 0.9][..each(2..=4)]) {
+    motion = parsed(css_of(list)).motion()
+    expect first_miss(list, 1e-9, time => motion.progress_at(time)) == none
+  }
 }
 
 test "at a jump, the later stop is played, even at the very end" {
