@@ -102,7 +102,7 @@ The proofs are about the page's calculations. For every rule, it's only tested t
 **An imported curve is within 1% of its original at every moment, or the import is refused and nothing changes.**
 
 - Checked on every call: the curve is measured against the original, which is the easing as the page read it (importing.stet).
-- Only tested: that the page reads your text correctly. If it misreads an easing, the curve, the dashed line and the gap all agree with each other, and are all wrong. Generated settings are read just as their values alone are, whatever they're named.
+- Only tested: that the page reads your text correctly. If it misreads an easing, the curve, the dashed line and the gap all agree with each other, and are all wrong. Generated settings are read just as their values alone are, whatever they're named. Every list of up to four stops, with eleven timings for each, is read as a slow model of a browser plays it (browser_stops.tests).
 - Proved: a refusal leaves the design as it was, and no import changes your jolt limit, Settled within, tolerance or Round figures (importing.stet). The rules above hold for an imported curve as for any other.
 - Only tested: a spring's motion, against small steps of Newton's law; the gap that's shown; Duration; all that the table under Importing says; and the box and Undo.
 - Only tested: that easings get accepted. Every preset's CSS export is, at every tolerance and with Smooth it on or off. So are generated springs of mass 1, stiffness 50 to 1000 and damping 10 to 50.
@@ -138,6 +138,7 @@ The proofs are about the page's calculations. For every rule, it's only tested t
 - Tabs share one design, and a change in one clears the others' undo history. That history doesn't outlast a reload.
 - A link or a preset asks before it replaces your work, and declining changes nothing. A preset doesn't ask if your curve is exactly one of the presets, whatever your other settings, which it keeps.
 - In pasted text, `//` begins a comment too. `.ease`, `$ease` and `@ease` are longer names, but an easing in quotes counts. Figures have to be plain numbers, with no `calc()` or `var()`. Only the CSS export can be imported.
+- A list is read as a browser plays it, however many stops share a time. If its first two do, it waits at the second one's progress until then, as Chromium does.
 - A stop becomes a point at the nearest thousandth. A list may start or end up to 1% off, or jump by up to 2%, if a curve is found that stays within 1% of it. Smoothing puts a still point on each peak and dip where it can, and doesn't bring the start or the finish to rest.
 
 ## The code

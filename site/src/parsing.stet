@@ -147,11 +147,13 @@ fn stop(argument: [Token]) -> (F64, List<F64>)? {
 }
 
 // Keeps just what's played. That leaves out a stop which no line leads to, if the next is at the
-// same time.
+// same time. The second stop is never left out, since a browser waits there if it shares the first
+// one's time.
 fn corners(spots: [Spot]) -> Corners? {
   var played: List<Spot> = [spot_at(spots, 0.0)]
   for i, spot in spots {
-    is_passed_over = i < spots.size - 1 and spots[max(i - 1, 0)].time == spots[i + 1].time
+    is_passed_over =
+      i != 1 and i < spots.size - 1 and spots[max(i - 1, 0)].time == spots[i + 1].time
     if 0.0 < spot.time <= 1.0 and not is_passed_over { played.push(spot) }
   }
 
