@@ -1,0 +1,120 @@
+import test_tabs { BrowserTab, css }
+import ./driving { drawn_curve, open_page, point_at }
+
+with test_tabs
+
+fn knob(place: Int) -> Text { css(":nth-child({place} of .knob)") }
+
+fn selected(tab: BrowserTab) -> Text { tab.name_of(css(".point.selected")) }
+
+// The drawn places of every point but the selected one, and of their handles.
+fn other_places(tab: BrowserTab) -> List<Text> {
+  var places = List<Text>()
+  for i, place in drawn_curve(tab).words().list() {
+    if "Point {(i + 1) / 3 + 1}" != selected(tab) { places.push(place) }
+  }
+
+  places
+}
+
+table Key     | keys: Str {
+  add         | "a"
+  at_playhead | "i"
+  remove      | "delete"
+  undo        | "ctrl+z"
+  redo        | "ctrl+y"
+  next        | "tab"
+  back        | "shift+tab"
+}
+
+type Place = Int where 1 <= it <= 4
+type Step = focus(Place) | press(Key) | press_while_holding(Place, Key) | double_click
+type Steps = List<Step> where it.size <= 8
+
+fn expect_keys_keep_to_selection(steps: [Step]) {
+  tab = open_page()
+  tab.type("Playhead", "0.85")
+  tab.click("Point 3")
+  for step in steps {
+    match step {
+      :focus(place) => tab.focus(knob(place))
+      :press(key) => tab.press(key.keys)
+      :press_while_holding(place, key) => {
+        tab.hover(knob(place))
+        tab.pointer_down()
+        tab.press(key.keys)
+        tab.pointer_up()
+      }
+      :double_click => add_by(tab, :double_click)
+    }
+
+    expect_no_other_point_changes(tab, "up")
+  }
+
+  expect_no_other_point_changes(tab, "enter")
+}
+
+fn expect_no_other_point_changes(tab: BrowserTab, key: Str) {
+  if tab.count(css(".knob:focus")) == 0 { return }
+  (shown, others) = (selected(tab), other_places(tab))
+  tab.press(key)
+  expect selected(tab) == shown and other_places(tab) == others
+}
+
+test "whatever she has done, the arrow keys and Enter keep to the selected point" (steps: Steps) {
+  set_time_limit(120s)
+  expect_keys_keep_to_selection(steps)
+}
+
+test "they keep to it after any key that's pressed while a point is held" {
+  set_time_limit(120s)
+  expect_keys_keep_to_selection([:press_while_holding(3, each(Key.all))])
+}
+
+type Way = widest | playhead | double_click
+
+fn add_by(tab: BrowserTab, way: Way) {
+  match way {
+    :widest => tab.press("a")
+    :playhead => tab.press("i")
+    :double_click => {
+      point_at(tab, 0.55, 0.3)
+      tab.double_click(css("#curve-plot"))
+    }
+  }
+}
+
+test "from any point or handle, adding a point takes her to it" {
+  set_time_limit(120s)
+  (tab, (way, time)) =
+    (open_page(), each((Way.widest, "20"), (:playhead, "85"), (:double_click, "55")))
+  tab.type("Playhead", "0.85")
+  for place in 1..=tab.count(css(".knob")) {
+    tab.focus(knob(place))
+    add_by(tab, way)
+    expect tab.is_focused(css(".point.selected")) and tab.value("Time") == time
+    tab.click("Undo")
+  }
+}
+
+test "she stays on her handle if the point is refused" {
+  tab = open_page()
+  tab.press_in("Handle after point 2", "i")
+  expect tab.count(css(".point")) == 4 and tab.is_focused("Handle after point 2")
+}
+
+test "from any other control, she stays there" {
+  set_time_limit(120s)
+  tab = open_page()
+  tab.click("Bounce")
+  smooth_buttons = [1, 2, 3].map(row => css(".jolt:nth-child({row}) button"))
+  for control in smooth_buttons + [
+    "Keep smooth", "Add a point", "Remove this point", "Undo", "Ease", "Import", "Playhead",
+    "Tolerance", "Round figures", "Copy code",
+  ] {
+    tab.click("Point 3")
+    tab.press_in(control, "a")
+    expect tab.count(css(".point")) == 5 and tab.is_focused(control)
+    tab.click("Undo")
+  }
+}
