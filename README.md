@@ -99,6 +99,10 @@ The proofs are about the page's calculations. For every rule, it's only tested t
 - Only tested: the messages, the selection, Undo, and that points get accepted. Every preset and `cubic-bezier(0.87, 0, 0.13, 1)` take one at every whole percent that isn't too close to another.
 - The page doesn't try every mix of handles. So on a nearly upright curve it may bring a second point, or refuse, where some other mix would have done.
 
+**The arrow keys and Enter never change a point other than the one that's shown as selected.** If you're on a point or a handle when you add a point, they then act on the new one. If you're on any other control, you stay there. Enter on a button, such as a jolt's Smooth, still presses that button.
+
+- Only tested: on generated sessions of keys and clicks, and by adding a point in each way from each of Panel's points and handles (focus.tests).
+
 **An imported curve is within 1% of its original at every moment, or the import is refused and nothing changes.**
 
 - Checked on every call: the curve is measured against the original, which is the easing as the page read it (importing.stet).
@@ -154,7 +158,7 @@ It's all in site/src.
 | Searching for its curve | fit, knot and polish |
 | Searching for round stops | rounding |
 | Text and layout | formats, figures, paths and scale |
-| State | workshop, playback, sharing and commands |
+| State | workshop, playback, sharing, commands and focus |
 | Views | app, and the rest |
 
 The page uses Stet's look, icons, tabs, dialog, toasts, tooltips, shortcuts, code_view and undo. It leaves out extra/data_table, since the stops are code to copy and the jolts are a few notices; extra/zoomable, since the graph fits itself to the curve and needs drags and double clicks for editing; and extra/panes, since the cards have to flow into one column on a phone.

@@ -3,6 +3,7 @@ import ./annotations { Annotations }
 import ./curve { Point, Side }
 import ./export_panel
 import ./figures
+import ./focus
 import ./graph { Drawing, Grid, Mark, Playhead }
 import ./grip { Grip }
 import ./inspector { Inspector, PointButtons }
@@ -22,7 +23,7 @@ pub view Editor() {
       <p class="hint">"Drag the points and handles. Double-click to add a point."</p>
       <PointButtons/>
     </header>
-    <div class="plot" id="curve-plot" on.dblclick={add_point_under(event)}>
+    <div class="plot" id="curve-plot" on.mousedown={stay_on_knob(event)} on.dblclick={add_point_under(event)}>
       <Grid scale={@scale}>
         view unit_label(progress) { {figures.percent(progress)} }
       </Grid>
@@ -53,6 +54,11 @@ pub view Editor() {
     if workshop.original is some(original) { <Comparison original={original}/> }
     <Inspector/>
   </section>
+}
+
+// A double click would otherwise take her off her point before it had added the new one.
+fn stay_on_knob(event: PointerEvent) {
+  if event.target_is_self and focus.is_on_knob() { event.prevent_default() }
 }
 
 fn add_point_under(event: PointerEvent) {

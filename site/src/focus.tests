@@ -1,4 +1,4 @@
-import test_tabs { BrowserTab, css }
+import test_tabs { BrowserTab, css, role }
 import ./driving { drawn_curve, open_page, point_at }
 
 with test_tabs
@@ -108,13 +108,15 @@ test "from any other control, she stays there" {
   tab = open_page()
   tab.click("Bounce")
   smooth_buttons = [1, 2, 3].map(row => css(".jolt:nth-child({row}) button"))
-  for control in smooth_buttons + [
-    "Keep smooth", "Add a point", "Remove this point", "Undo", "Ease", "Import", "Playhead",
-    "Tolerance", "Round figures", "Copy code",
-  ] {
+  buttons = ["Add a point", "Remove this point", "Undo", "Ease", "Import", "Copy code"].map(
+    name => role(:button, name)
+  )
+  for control in smooth_buttons
+      + buttons
+      + ["Keep smooth", "Playhead", "Tolerance", "Round figures"] {
     tab.click("Point 3")
     tab.press_in(control, "a")
     expect tab.count(css(".point")) == 5 and tab.is_focused(control)
-    tab.click("Undo")
+    tab.click(role(:button, "Undo"))
   }
 }

@@ -75,10 +75,7 @@ fn press_key(grip: Grip, event: KeyEvent) {
     "ArrowRight" => workshop.nudge(grip, step, 0.0)
     "ArrowUp" => workshop.nudge(grip, 0.0, step)
     "ArrowDown" => workshop.nudge(grip, 0.0, -step)
-    "Enter" => {
-      workshop.select(grip.index)
-      inspector.focus_fields()
-    }
+    "Enter" => inspector.focus_fields()
     else => return
   }
 

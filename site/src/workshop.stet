@@ -6,6 +6,7 @@ import widgets/toasts
 import ./curve { Curve }
 import ./design { Design, max_band }
 import ./drag { Drag, Pointer }
+import ./focus
 import ./grip { Grip }
 import ./importing
 import ./joins
@@ -160,6 +161,7 @@ pub fn add_point(time: Int) {
     toasts.show("A second point was added to keep the curve's shape.")
   }
 
+  focus.follow_new_point(index)
   set_curve(next)
   @chosen_index = index
 }
@@ -170,8 +172,9 @@ pub fn remove_point() { reshape(it => it.remove_point(@selected)) }
 
 pub fn smooth(index: Int) { reshape(it => it.smooth(index)) }
 
-pub fn nudge(grip: Grip, later: F64, higher: F64) {
-  @chosen_index = grip.index
+// The pointer can select one point while the focus is on another, and the keys go by what's shown.
+pub fn nudge(focused: Grip, later: F64, higher: F64) {
+  grip = if focused.index == @selected { focused } else { Grip { index: @selected } }
   next = grip.pulled(@curve, grip.spot(@curve).moved(later, higher))
   change(Design { ..@design, curve: next }, run: :nudging(grip))
 }
