@@ -1,3 +1,4 @@
+import random
 import test_tabs { BrowserTab, css, role }
 import ./driving { drawn_curve, open_page, point_at }
 
@@ -29,7 +30,6 @@ table Key     | keys: Str {
 
 type Place = Int where 1 <= it <= 4
 type Step = focus(Place) | press(Key) | press_while_holding(Place, Key) | double_click
-type Steps = List<Step> where it.size <= 8
 
 fn expect_keys_keep_to_selection(steps: [Step]) {
   tab = open_page()
@@ -61,8 +61,21 @@ fn expect_no_other_point_changes(tab: BrowserTab, key: Str) {
   expect selected(tab) == shown and other_places(tab) == others
 }
 
-test "whatever she has done, the arrow keys and Enter keep to the selected point" (steps: Steps) {
+test "whatever she has done, the arrow keys and Enter keep to the selected point" {
   set_time_limit(120s)
+
+  // Opening the page takes most of the time, so these sessions are few and long.
+  var rng = random.new(each(1..=4)), steps = List<Step>()
+  for _ in 0..30 {
+    (place, key) = (1 + rng.below(4), Key.all[rng.below(Key.all.size)])
+    steps.push(match rng.below(8) {
+      0 => :focus(place)
+      1 => :double_click
+      2 | 3 => :press_while_holding(place, key)
+      else => :press(key)
+    })
+  }
+
   expect_keys_keep_to_selection(steps)
 }
 
