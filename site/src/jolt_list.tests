@@ -1,7 +1,7 @@
 import json
 import test_tabs { BrowserTab, css, open_tab }
 import ./design { Design }
-import ./driving { enter, open_page, path, place, pull }
+import ./driving { drawn_curve, enter, import_text, open_page, path, place, pull }
 import ./samples { scattered }
 
 with test_tabs
@@ -31,6 +31,44 @@ test "smoothing a jolt clears it everywhere" {
   tab.click("Smooth Point 3")
   expect tab.is_visible("No jolts, from start to finish.")
   expect tab.count(css(".jolt, .jolt-ring, .jump, .jump-size")) == 0
+}
+
+fn measures(tab: BrowserTab) -> List<Text> { tab.texts(css(".report dd")) }
+
+test "smoothing the start of ease-out really eases it in, and is one step to undo" {
+  tab = open_page()
+  import_text(tab, "ease-out")
+  imported = drawn_curve(tab)
+  tab.click("Smooth Start")
+  expect drawn_curve(tab) == "M0,0 C200,0 580,-1000 1000,-1000" and listed(tab).is_empty()
+  expect [0, 2, 4].map(i => measures(tab)[i]) == ["None", "716 ms", "187 %/s"]
+  expect tab.texts(css(".comparison strong")) == ["12.7%"]
+  tab.click("Undo")
+  expect drawn_curve(tab) == imported and listed(tab) == ["Start jumps by 216 %/s"]
+}
+
+test "smoothing the finish of ease-in really eases it out" {
+  tab = open_page()
+  import_text(tab, "ease-in")
+  tab.click("Smooth Finish")
+  expect drawn_curve(tab) == "M0,0 C420,0 800,-1000 1000,-1000" and measures(tab)[2] == "757 ms"
+}
+
+test "smoothing doesn't lengthen a long handle, or one of an inner point" {
+  tab = open_page()
+  tab.click("Steady")
+  tab.click("Smooth Start")
+  tab.click("Copy code")
+  code = tab.copied() else panic("it was copied")
+  expect code.words()
+    .list()
+    .join(" ")
+    .contains("linear( 0 0%, 0.037 14%, 0.153 30%, 0.413 53%, 0.937 94%, 1 100% )")
+  expect listed(tab) == ["Finish jumps by 125 %/s"]
+  tab.click("Undo")
+  tab.click("Panel")
+  tab.click("Smooth Point 3")
+  expect measures(tab)[2] == "693 ms"
 }
 
 test "a join is flagged only while its jump is over the limit" {
