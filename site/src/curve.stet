@@ -205,6 +205,17 @@ pub fn Curve.smooth(edit self, index: Int) {
       and (i == index or @points[i] == was)
   }
 
+  // An end's handle covers a fifth of its segment's time, and grows no more than that takes.
+  claim every side: Side {
+    (was, now) = (old @points[index].handle(side).reach, @points[index].handle(side).reach)
+    if @is_inner(index) or not @has_handle(index, side) {
+      now == was
+    } else {
+      span = (@points[if index == 0 { 1 } else { index - 1 }].time - @points[index].time).abs()
+      5 * now >= span and now >= was and (now == was or 5 * (now - 1) < span)
+    }
+  }
+
   var point = @points[index]
   point.is_linked = @is_inner(index)
   point.turn_to(if point.is_linked { point.slope_between_tips() } else { 0 })

@@ -1,3 +1,5 @@
+import ./samples { Sample, controls, traced }
+
 fn three_points(is_linked: Bool = false) -> Curve {
   handle = Handle { reach: 200, slope: 500 }
   Curve.through([
@@ -58,6 +60,23 @@ test "smoothing lines a corner up with its handles' tips, and brings an end to r
   curve.smooth(2)
   expect curve.points[1].is_linked and curve.points[1].leaving == Handle { reach: 100, slope: 200 }
   expect curve.points[2].arriving == Handle { reach: 200, slope: 0 }
+}
+
+// A steady motion would go a hundredth of the way in that time.
+test "near a smoothed end, a hundredth of the segment's time goes under a thousandth of its way" (
+  sample: Sample,
+  is_start: Bool,
+) {
+  var curve = sample.curve()
+  last = curve.points.size - 1
+  (index, neighbor) = if is_start { (0, 1) } else { (last, last - 1) }
+  curve.smooth(index)
+  (times, heights) =
+    controls(curve.points[min(index, neighbor)], curve.points[max(index, neighbor)])
+  (end, width) = (if is_start { 0.0 } else { 1.0 }, F64(times[3] - times[0]) / 1e3)
+  way = heights.map(height => (F64(height) / 1e6 - end).abs()).max() else panic("there are four")
+  nearby = traced(curve, 200).filter(spot => (spot.0 - end).abs() <= width / 100.0)
+  expect nearby.size >= 1 and nearby.all(spot => (spot.1 - end).abs() <= way / 1000.0 + 1e-12)
 }
 
 test "only an inner point can be removed" {
