@@ -65,10 +65,15 @@ The proofs are about the page's calculations. For every rule, it's only tested t
 
 - Proved: they do, and their times only increase (stops.stet).
 
-**A join is flagged whenever the speeds on its two sides differ by more than your limit,** and at no other time. Only the speeds exactly at the curve's joins are compared. So a quick change just beside a join isn't flagged, and nor are the exported stops' own changes of speed. Where a handle is very short, as at the start of an imported `ease-out`, Smooth clears the flag but barely changes the motion.
+**A join is flagged whenever the speeds on its two sides differ by more than your limit,** and at no other time. Only the speeds exactly at the curve's joins are compared. So a quick change just beside a join isn't flagged, and nor are the exported stops' own changes of speed.
 
 - Proved: just those joins are flagged, and a point that's kept smooth never is. Each has its point's time, its two speeds to the nearest whole number, and their difference rounded up (joins.stet). The speeds that are compared are the ones that the played motion reports there, to within rounding (join_speeds.stet).
 - Only tested: that the motion really moves at the speeds that it reports.
+
+**Smooth moves no point, and makes no other jolt.** It gives a join the same speed on both sides. At the start or the finish, it also lengthens a handle that covers less than a fifth of its segment's time, to a fifth, so that the motion really eases there. At an inner point the handles keep their time, so with very short ones the flag clears and the motion barely changes.
+
+- Proved: no point moves, no other point's handles change, and the join's two speeds are equal. An end's handle then covers at least a fifth, rounded up to a thousandth of the animation. Longer handles, and those of inner points, cover just the time that they did (curve.stet).
+- Only tested: that the motion is nearly at rest beside a smoothed end, and that one Undo reverses it all.
 
 **The stops follow the curve within your tolerance.**
 

@@ -219,8 +219,13 @@ pub fn Curve.smooth(edit self, index: Int) {
   var point = @points[index]
   point.is_linked = @is_inner(index)
   point.turn_to(if point.is_linked { point.slope_between_tips() } else { 0 })
+  if index == 0 { point.leaving.lengthen(@points[1].time) }
+  if index == @points.size - 1 { point.arriving.lengthen(whole - @points[index - 1].time) }
   @points[index] = point
 }
+
+// With less than a fifth of its segment's time, a level handle would hardly ease the motion.
+fn Handle.lengthen(edit self, width: Time) { @reach = max(@reach, width.ceil_div(5)) }
 
 fn Point.slope_between_tips(self) -> Slope {
   rise = @arriving.reach * @arriving.slope + @leaving.reach * @leaving.slope
