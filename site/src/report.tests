@@ -48,7 +48,7 @@ test "Duration takes a time with its unit, and then shows it in milliseconds" {
 
   for (typed, shown) in entries {
     enter(tab, "Duration", typed)
-    expect tab.value("Duration") == shown and tab.texts(css(".editor .moment"))[4] == "{shown} ms"
+    expect tab.value("Duration") == shown and length(tab) == "{shown} ms"
   }
 
   // Leaving the field finishes an entry too.
@@ -60,6 +60,27 @@ test "Duration takes a time with its unit, and then shows it in milliseconds" {
 }
 
 const invalid = "Duration: This isn't valid."
+
+fn notices(tab: BrowserTab) -> List<Text> { tab.texts(css("#notices")) }
+
+fn length(tab: BrowserTab) -> Text { tab.texts(css(".editor .moment"))[4] }
+
+test "a time with its unit gets no notice, and an entry that can't be read still does" {
+  tab = open_page()
+  always(
+    () => notices(tab).is_empty(),
+    () => {
+      enter(tab, "Duration", "300ms")
+      expect tab.value("Duration") == "300"
+      tab.type("Duration", "0.5s")
+      tab.press("tab")
+      expect tab.value("Duration") == "500"
+    },
+  )
+
+  enter(tab, "Duration", "soon")
+  expect tab.is_visible(invalid) and length(tab) == "500 ms"
+}
 
 test "Duration turns down anything else" {
   tab = open_page()
