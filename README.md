@@ -138,7 +138,7 @@ The proofs are about the page's calculations. For every rule, it's only tested t
 
 - The start and the finish are joins too, with rest on their other side. So an abrupt start or stop is a jolt.
 - Speed is in percent of the way per second, so a shorter duration makes a jolt harder. The limit is a whole number, and a jump is rounded up when it's shown.
-- Duration is in milliseconds, and can also be typed as `300ms` or `0.3s`.
+- Duration is in milliseconds, and can also be typed as `300ms` or `0.3s`. Only an entry that can't be read gets a notice.
 - The tolerance, from 0.1% to 5%, is a difference in progress at the same moment.
 - A round stop is at the hundredth that's nearest the curve, and only moves off it to keep the figures round. So the stops' overshoot and settling time can differ a little from those with the switch off.
 - A motion has settled once it stays within a band around 100%, which starts at ±2%.

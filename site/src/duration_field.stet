@@ -1,11 +1,11 @@
 import browser
+import ./joins
 import ./number_field { NumberField }
 import ./tokens
 import ./workshop
 
-// The field reads a bare number, as her language writes it. Any other entry bubbles up unread.
 pub view DurationField() {
-  <div on.change={take_time(event)}>
+  <div on.mount={element.on_change(event => drop_unit(event), capture: true)}>
     <NumberField
       label="Duration"
       unit="ms"
@@ -15,8 +15,10 @@ pub view DurationField() {
   </div>
 }
 
-fn take_time(event: TextEvent) {
-  field = browser.event_of(event.handle)?.target?.as<HTMLInputElement>() else return
-  workshop.set_duration(tokens.lone_time(field.value) else return)
-  field.value = "{workshop.duration}"
+// The field reads a bare number, as her language writes it, and calls anything else invalid. So a
+// time with a unit is rewritten before the field hears of it, as a whole number that any language
+// reads alike.
+fn drop_unit(event: Event) {
+  field = event.target?.as<HTMLInputElement>() else return
+  field.value = "{joins.nearest_duration(tokens.lone_time(field.value) else return)}"
 }

@@ -89,7 +89,7 @@ fn finish_entry(tab: BrowserTab, ending: Ending) {
     :enter | :tab => tab.press(ending.name)
     :click => tab.click("Point 3")
     :tap => tab.tap("Slow motion")
-    :drag => tab.drag("Point 3", "Point 2")
+    :drag => tab.drag("Point 3", css("#curve-plot"))
   }
 }
 
