@@ -23,7 +23,12 @@ pub view Editor() {
       <p class="hint">"Drag the points and handles. Double-click to add a point."</p>
       <PointButtons/>
     </header>
-    <div class="plot" id="curve-plot" on.mousedown={stay_on_knob(event)} on.dblclick={add_point_under(event)}>
+    <div
+      class="plot"
+      id="curve-plot"
+      on.mousedown={stay_on_knob(event)}
+      on.dblclick={add_point_under(event)}
+    >
       <Grid scale={@scale}>
         view unit_label(progress) { {figures.percent(progress)} }
       </Grid>
