@@ -31,7 +31,7 @@ Two of the rules below come before it, and the Export card says how many stops e
 
 The page doesn't read scripts, and only looks in them for an easing that's written as in the table below. Two rules keep it from taking the word "ease" for one.
 
-- A keyword is a setting's name, and no easing, when a colon follows it directly (`ease:` or `"ease":`), or when `=` comes next. So `{ ease: "bounce.out" }` has no easing, and `{ ease: "ease-out" }` has one.
+- A keyword is a setting's name, and no easing, when a colon follows it directly (`ease:` or `"ease":`), or when `=` comes next. So `{ ease: "bounce.out" }` has no easing, and `{ ease: "ease-out" }` has one. So does `open?"ease-out":"ease-in"`, which with spaces has two.
 - `ease` followed by the separate word `in` or `out`, as in `Ease Out` or `Ease In-Out`, is refused. The reason says to write `ease-in`, `ease-out` or `ease-in-out`.
 
 | Easing | The curve that you get |
@@ -54,7 +54,7 @@ Each rule says how it's checked.
 - **Checked on every call** means that the page measures its own answer, and it's proved never to use one that fails. The measuring itself is only tested: that it finishes, and that it agrees with a slow model of the curve.
 - **Only tested** means that it was tried on examples, and on generated curves of 2 to 24 points that reach every limit. The slow model shares no code with the page's geometry (samples.tests).
 
-The proofs are about the page's calculations. For every rule, it's only tested that your drags and settings reach those calculations, and that their answers are shown, played and written as code correctly. REVIEWS.md lists the bugs that a review found.
+The proofs are about the page's calculations. For every rule, it's only tested that your drags and settings reach those calculations, and that their answers are shown, played and written as code correctly. REVIEWS.md lists the bugs that reviews found. Two are still open: a link that's opened straight after a crash can be dropped, and a double click on a question's button can add a point.
 
 **Time never runs backward, however a handle is dragged.**
 
@@ -70,7 +70,7 @@ The proofs are about the page's calculations. For every rule, it's only tested t
 - Proved: just those joins are flagged, and a point that's kept smooth never is. Each has its point's time, its two speeds to the nearest whole number, and their difference rounded up (joins.stet). The speeds that are compared are the ones that the played motion reports there, to within rounding (join_speeds.stet).
 - Only tested: that the motion really moves at the speeds that it reports.
 
-**Smooth moves no point, and makes no other jolt.** It gives a join the same speed on both sides. At the start or the finish, it also lengthens a handle that covers less than a fifth of its segment's time, to a fifth, so that the motion really eases there. At an inner point the handles keep their time, so with very short ones the flag clears and the motion barely changes.
+**Smooth moves no point, and makes no other jolt.** It gives a join the same speed on both sides. At the start or the finish, it also lengthens a handle that covers less than a fifth of its segment's time, to a fifth, so that the motion really eases there. At an inner point it lengthens neither handle, so with very short ones the flag clears and the motion barely changes.
 
 - Proved: no point moves, no other point's handles change, and the join's two speeds are equal. An end's handle then covers at least a fifth, rounded up to a thousandth of the animation. Longer handles, and those of inner points, cover just the time that they did (curve.stet).
 - Only tested: that the motion is nearly at rest beside a smoothed end, and that one Undo reverses it all.
@@ -111,7 +111,7 @@ The proofs are about the page's calculations. For every rule, it's only tested t
 **An imported curve is within 1% of its original at every moment, or the import is refused and nothing changes.**
 
 - Checked on every call: the curve is measured against the original, which is the easing as the page read it (importing.stet).
-- Only tested: that the page reads your text correctly. If it misreads an easing, the curve, the dashed line and the gap all agree with each other, and are all wrong. Generated settings are read just as their values alone are, whatever they're named. Every list of up to four stops, with eleven timings for each, is read as a slow model of a browser plays it (browser_stops.tests).
+- Only tested: that the page reads your text correctly. If it misreads an easing, the curve, the dashed line and the gap all agree with each other, and are all wrong. Generated settings are read just as their values alone are, whatever they're named. Lists of two to four stops, in every mix of eleven timings, are read as a slow model of a browser plays them (browser_stops.tests).
 - Proved: a refusal leaves the design as it was, and no import changes your jolt limit, Settled within, tolerance or Round figures (importing.stet). The rules above hold for an imported curve as for any other.
 - Only tested: a spring's motion, against small steps of Newton's law; the gap that's shown; Duration; all that the table under Importing says; and the box and Undo.
 - Only tested: that easings get accepted. Every preset's CSS export is, at every tolerance and with Smooth it on or off. So are generated springs of mass 1, stiffness 50 to 1000 and damping 10 to 50.
