@@ -130,3 +130,69 @@ test "on a small laptop, the fields fit in one row and show their figures whole"
   expect tab.bounding_box(css(".inspector")).height < 80.0
   expect not tab.overflows_horizontally("Progress")
 }
+
+// Presses each key by itself. Unlike `type`, this doesn't clear a field first.
+fn press_keys(tab: BrowserTab, keys: Str) {
+  for key in keys.words() { tab.press(key) }
+}
+
+test "a time that's typed after Enter replaces the old one, and is one step to undo" {
+  tab = open_tab("/")
+  tab.click("Point 2")
+  press_keys(tab, "enter 3 0 enter")
+  expect figures(tab)[..3] == ["Point 2", "30", "118"]
+  expect tab.texts(css(".report dd"))[..2] == ["18%", "at 240 ms"]
+  tab.click("Undo")
+  expect drawn_curve(tab) == panel_path and tab.is_disabled("Undo")
+}
+
+test "it replaces the time of a point that she has just added" {
+  tab = open_tab("/")
+  tab.click("Point 3")
+  press_keys(tab, "a shift+up enter 2 5 enter")
+  expect figures(tab)[..3] == ["Point 2", "25", "79.3"]
+  tab.click("Point 3")
+  expect figures(tab)[..3] == ["Point 3", "40", "118"]
+}
+
+test "Tab goes on from there to replace the progress" {
+  tab = open_tab("/")
+  tab.click("Point 2")
+  press_keys(tab, "enter 3 0 tab 1 1 0 enter")
+  expect figures(tab)[..3] == ["Point 2", "30", "110"]
+}
+
+test "it replaces the time after Enter on a handle" {
+  tab = open_tab("/")
+  tab.click("Handle after point 3")
+  press_keys(tab, "enter 7 0 enter")
+  expect figures(tab)[..3] == ["Point 3", "70", "94"]
+}
+
+test "it replaces the speed at the finish and at the start" {
+  tab = open_tab("/")
+  tab.click("Steady")
+  tab.click("Point 2")
+  press_keys(tab, "enter 0 enter")
+  expect tab.texts(css(".jolt strong")) == ["Start jumps by 125 %/s"]
+  tab.click("Point 1")
+  press_keys(tab, "enter 5 0 enter")
+  expect tab.texts(css(".jolt strong")) == ["Start jumps by 50 %/s"]
+}
+
+test "Enter twice changes nothing, and the figure is replaced on her next visit too" {
+  tab = open_tab("/")
+  tab.click("Point 2")
+  press_keys(tab, "enter enter")
+  expect drawn_curve(tab) == panel_path and tab.is_disabled("Undo")
+  tab.click("Point 2")
+  press_keys(tab, "up enter 3 5 enter")
+  expect figures(tab)[..3] == ["Point 2", "35", "118.5"]
+}
+
+test "an arrow key after Enter lets her edit the old figure" {
+  tab = open_tab("/")
+  tab.click("Point 2")
+  press_keys(tab, "enter right . 5 enter")
+  expect figures(tab)[..3] == ["Point 2", "40.5", "118"]
+}
