@@ -1,5 +1,6 @@
-import test_tabs { BrowserTab, css, open_tab, wait }
-import ./driving { drawn_curve, enter, open_page, panel_path, pull }
+import test_tabs { BrowserTab, css, open_tab, role, wait }
+import ./driving { drawn_curve, enter, open_curve, open_page, panel_path, point_at, pull }
+import ./samples { scattered }
 
 with test_tabs
 
@@ -195,4 +196,88 @@ test "an arrow key after Enter lets her edit the old figure" {
   tab.click("Point 2")
   press_keys(tab, "enter right . 5 enter")
   expect figures(tab)[..3] == ["Point 2", "40.5", "118"]
+}
+
+// From the knob that she's on, this goes to its figures and types one, and then undoes the entry.
+fn expect_typed_figure_is_whole_entry(tab: BrowserTab) {
+  (curve, saved) = (drawn_curve(tab), tab.stored(:unsent, "design"))
+  can_undo = tab.is_enabled("Undo")
+  tab.press("enter")
+  field = ["Time", "Speed before", "Speed after"].first_where(name => tab.is_enabled(name))
+    else panic("every point has a figure to set")
+  expect tab.is_focused(field) and drawn_curve(tab) == curve
+  expect tab.stored(:unsent, "design") == saved and tab.is_enabled("Undo") == can_undo
+
+  press_keys(tab, "3 7")
+  expect tab.value(field) == "37"
+  tab.press("enter")
+  if drawn_curve(tab) != curve { tab.click(role(:button, "Undo")) }
+  expect drawn_curve(tab) == curve and tab.is_enabled("Undo") == can_undo
+}
+
+test "from any knob, Enter changes nothing, and the figure that she types is the whole entry" {
+  set_time_limit(120s)
+  size = each(2, 3, 5)
+  tab = open_curve(scattered(size, u32(size)))
+  for place in 1..=tab.count(css(".knob")) {
+    tab.focus(css(":nth-child({place} of .knob)"))
+    expect_typed_figure_is_whole_entry(tab)
+  }
+}
+
+// Each of these leaves the keyboard on a knob.
+type Approach =
+  | nudge
+  | add_point
+  | leave_caret_in_figure
+  | leave_unreadable_entry
+  | finish_entry
+  | select_another_point
+
+fn arrive_by(tab: BrowserTab, approach: Approach, knob: Str) {
+  tab.focus(knob)
+  match approach {
+    :nudge => press_keys(tab, "up left")
+    :add_point => tab.press("a")
+    :leave_caret_in_figure => press_keys(tab, "enter home right")
+    :leave_unreadable_entry => press_keys(tab, "enter x")
+    :finish_entry => press_keys(tab, "enter 5 5 enter")
+    :select_another_point => {
+      tab.hover(knob)
+      tab.pointer_down()
+      tab.press("shift+tab")
+      tab.pointer_up()
+    }
+  }
+
+  if tab.count(css(".knob:focus")) == 0 { tab.click(knob) }
+}
+
+test "it's the whole entry whatever she did just before" {
+  set_time_limit(120s)
+  (tab, knob) = (open_page(), each("Handle after point 1", "Point 3", "Point 4"))
+  for approach in Approach.all {
+    arrive_by(tab, approach, knob)
+    expect_typed_figure_is_whole_entry(tab)
+  }
+}
+
+test "it's the whole entry though the old figure changes before she types" {
+  tab = open_page()
+  pull(tab, "Point 2", 0.3, 0.6)
+  tab.press("enter")
+  point_at(tab, 0.455, 0.6)
+  tab.pointer_up()
+  expect tab.value("Time") == "45.5"
+  press_keys(tab, "3 7 enter")
+  expect figures(tab)[..3] == ["Point 2", "37", "60"]
+}
+
+test "a click in a field doesn't select its figure, even after Enter has been there" {
+  tab = open_page()
+  tab.press_in("Point 2", "enter")
+  tab.click("Point 2")
+  tab.click("Time")
+  press_keys(tab, ". 5 enter")
+  expect tab.value("Time") == "40.5"
 }
