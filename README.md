@@ -108,6 +108,10 @@ The proofs are about the page's calculations. For every rule, it's only tested t
 
 - Only tested: on generated sessions of keys and clicks, and by adding a point in each way from each of Panel's points and handles (focus.tests).
 
+**A figure that you type straight after Enter has taken you to a field is the whole entry.** Enter on a point or a handle goes to that point's time, or to its speed at the start and the finish, and selects the figure there. To edit the old figure, press an arrow key first. Going there changes nothing in your design, and is no step to undo.
+
+- Only tested: from every point and handle of three generated curves, and straight after a nudge, a new point or an earlier visit to the field (inspector.tests).
+
 **An imported curve is within 1% of its original at every moment, or the import is refused and nothing changes.**
 
 - Checked on every call: the curve is measured against the original, which is the easing as the page read it (importing.stet).
