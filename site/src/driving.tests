@@ -1,6 +1,7 @@
 // What the page tests share.
+import codec
 import json
-import test_tabs { BrowserTab, css, open_blank_tab }
+import test_tabs { BrowserTab, css, open_blank_tab, role }
 import ./curve { Curve }
 import ./design { Design }
 
@@ -17,11 +18,62 @@ pub fn open_page(address: Str = "/", browser: Str = "tab") -> BrowserTab {
   tab
 }
 
-pub fn open_curve(curve: Curve) -> BrowserTab {
+pub fn open_design(design: Design) -> BrowserTab {
   tab = open_page()
-  tab.store(:unsent, "design", json.encode(Design { curve }))
+  tab.store(:unsent, "design", json.encode(design))
   tab
 }
+
+pub fn open_curve(curve: Curve) -> BrowserTab { open_design(Design { curve }) }
+
+pub fn open_on_phone(width: Int, height: Int) -> BrowserTab {
+  tab = open_blank_tab()
+  tab.add_touch_screen()
+  tab.set_reduced_motion(true)
+  tab.resize(width, height)
+  tab.visit("/")
+  tab
+}
+
+// The address of a link that carries this JSON.
+pub fn link_to(design: Str) -> Text { "/#design={codec.base64_url(design)}" }
+
+// Presses Copy link, and returns the link as an address that a tab can visit.
+pub fn copied_link(tab: BrowserTab) -> Text {
+  tab.click("Copy link")
+  (site, some(fragment)) = (tab.copied() else "").cut('#') else panic("the link has a fragment")
+  expect site.starts_with("http")
+  "/#{fragment}"
+}
+
+// Opens this tab's link in someone else's browser.
+pub fn follow_link(sender: BrowserTab) -> BrowserTab {
+  open_page(address: copied_link(sender), browser: "receiver")
+}
+
+// Presses Copy code, and returns just what was copied.
+pub fn copy_code(tab: BrowserTab) -> Text {
+  tab.click("Copy code")
+  tab.copied() else panic("it was copied")
+}
+
+pub fn copy_code_as(tab: BrowserTab, format: Str) -> Text {
+  tab.click(role(:tab, format))
+  copy_code(tab)
+}
+
+pub fn on_one_line(code: Str) -> Text { code.words().list().join(" ") }
+
+pub fn jolts(tab: BrowserTab) -> List<Text> { tab.texts(css(".jolt strong")) }
+
+// The Measures card's overshoot, settling time and top speed, each followed by its detail.
+pub fn curve_measures(tab: BrowserTab) -> List<Text> { tab.texts(css(".report dd")) }
+
+// The Export card's overshoot and settling time, each followed by its detail.
+pub fn stops_measures(tab: BrowserTab) -> List<Text> { tab.texts(css(".export dd")) }
+
+// The target for a point or a handle, counting from 1 in the order that Tab reaches them.
+pub fn nth_knob(place: Int) -> Text { css(":nth-child({place} of .knob)") }
 
 pub fn drawn_curve(tab: BrowserTab) -> Text { path(tab, ".curve") }
 

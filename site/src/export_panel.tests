@@ -1,15 +1,17 @@
-import json
-import test_tabs { BrowserTab, css, open_blank_tab, open_tab, role }
+import test_tabs { BrowserTab, css, open_tab }
 import ./design { Design }
-import ./driving { drawn_curve, enter, import_text, open_curve, open_page, path, pull, style }
+import ./driving {
+  copy_code, copy_code_as, curve_measures, drawn_curve, enter, jolts, on_one_line, open_curve,
+  open_design, open_on_phone, open_page, path, pull, stops_measures, style,
+}
 import ./samples { one_segment, zigzag }
 
 with test_tabs
 
-fn copy_code(tab: BrowserTab) -> Text {
-  tab.click("Copy code")
-  (tab.copied() else "").words().list().join(" ")
-}
+// These tests are about the code's figures, and not its layout.
+fn flat_code(tab: BrowserTab) -> Text { on_one_line(copy_code(tab)) }
+
+fn flat_code_as(tab: BrowserTab, format: Str) -> Text { on_one_line(copy_code_as(tab, format)) }
 
 fn roughest_ease() -> BrowserTab {
   tab = open_tab("/")
@@ -20,7 +22,7 @@ fn roughest_ease() -> BrowserTab {
 
 test "the stops that are counted, drawn and copied are the same ones" {
   tab = roughest_ease()
-  expect copy_code(tab)
+  expect flat_code(tab)
     == ":root \{ --duration: 800ms; --easing: linear( 0 0%, 0.187 30%, 0.927 81%, 1 100% ); }"
   expect path(tab, ".stop-lines") == "M0,0 L300,-187 L810,-927 L1000,-1000"
   expect path(tab, ".stop-dots") == "M0,0 h0 M300,-187 h0 M810,-927 h0 M1000,-1000 h0"
@@ -34,12 +36,10 @@ test "the other formats can be copied and downloaded, and have the duration" {
   tab = open_tab("/")
   tab.click("Steady")
   enter(tab, "Duration", "250")
-  tab.click(role(:tab, "Keyframes"))
-  expect copy_code(tab)
+  expect flat_code_as(tab, "Keyframes")
     == `.slide { animation: slide 250ms linear both; } `
       + `@keyframes slide { 0% { translate: 0% } 100% { translate: 100% } }`
-  tab.click(role(:tab, "JSON"))
-  expect copy_code(tab) == `{ "duration": 250, "stops": [ [0, 0], [1, 1] ] }`
+  expect flat_code_as(tab, "JSON") == `{ "duration": 250, "stops": [ [0, 0], [1, 1] ] }`
   tab.click("Save")
   expect tab.downloads().map(file => (file.name, file.text()))
     == [("easing.json", "{tab.copied() else ""}\n")]
@@ -53,23 +53,20 @@ test "a slide of the tolerance is one step to undo" {
 }
 
 test "the busiest curve can be edited and exported at the finest tolerance" {
-  tab = open_page()
-  tab.store(:unsent, "design", json.encode(Design { curve: zigzag(), tolerance: 1 }))
+  tab = open_design(Design { curve: zigzag(), tolerance: 1 })
   tab.press_in("Point 2", "down")
-  copied = copy_code(tab)
+  copied = flat_code(tab)
   expect copied.contains("linear( 0 0%, ") and copied.contains(", 1 100% );")
   expect tab.texts(css(".summary strong")) == ["{copied.split(',').list().size} stops"]
 }
-
-fn measures(tab: BrowserTab) -> List<Text> { tab.texts(css(".export dd")) }
 
 test "a spring's turns are exported exactly, and so is its overshoot" {
   tab = open_page()
   tab.click("Spring")
   tab.type("Tolerance", "30")
-  copied = copy_code(tab)
+  copied = flat_code(tab)
   expect [" 1.3 22%,", " 0.89 43%,", " 1.04 63%,", " 0.985 82%,"].all(stop => copied.contains(stop))
-  expect measures(tab)[..2] == ["30%", "at 176 ms"]
+  expect stops_measures(tab)[..2] == ["30%", "at 176 ms"]
 }
 
 test "the stops have their own settling time, by her band and duration" {
@@ -80,17 +77,17 @@ test "the stops have their own settling time, by her band and duration" {
   enter(tab, "Speed after", "145")
   enter(tab, "Settled within", "10")
   tab.type("Tolerance", "50")
-  expect tab.is_visible("2 stops") and tab.texts(css(".report dd"))[2] == "707 ms"
+  expect tab.is_visible("2 stops") and curve_measures(tab)[2] == "707 ms"
   expect tab.texts(css(".report h2"))[0] == "Measures of the curve"
-  expect measures(tab) == ["None", "peaks at 100%", "720 ms", "to ±10%"]
+  expect stops_measures(tab) == ["None", "peaks at 100%", "720 ms", "to ±10%"]
   enter(tab, "Duration", "300")
-  expect measures(tab)[2] == "270 ms"
+  expect stops_measures(tab)[2] == "270 ms"
 }
 
 test "an overshoot that the stops leave out isn't reported of them" {
   tab = open_curve(one_segment(333, 1000, 30, -1000))
   tab.type("Tolerance", "50")
-  expect tab.texts(css(".report dd"))[0] != "None" and measures(tab)[0] == "None"
+  expect curve_measures(tab)[0] != "None" and stops_measures(tab)[0] == "None"
 }
 
 test "the stops' two measures share the card's width, so their words don't run together" {
@@ -103,14 +100,9 @@ test "the stops' two measures share the card's width, so their words don't run t
   expect tab.bounding_box(css(".export dl > :first-child")).width >= 120.0
 }
 
-fn code_as(tab: BrowserTab, choice: Str) -> Text {
-  tab.click(role(:tab, choice))
-  copy_code(tab)
-}
-
 // Returns each stop's time and progress in percent, and panics unless both are whole.
 fn round_stops(tab: BrowserTab) -> List<(Int, Int)> {
-  (_, some(rest)) = code_as(tab, "CSS").cut_text("linear( ") else panic("it has a list")
+  (_, some(rest)) = flat_code_as(tab, "CSS").cut_text("linear( ") else panic("it has a list")
   rest.cut_text("% )").0.split_text("%, ").list().map(stop => {
     (progress, some(time)) = stop.cut(' ') else panic("a stop has two figures")
     (whole, fraction) = progress.cut('.')
@@ -130,9 +122,9 @@ fn expect_round_everywhere(tab: BrowserTab) -> List<(Int, Int)> {
   expect path(tab, ".stop-lines") == "M{places.join(" L")}"
 
   frames = found.map(((time, progress)) => "{time}% \{ translate: {progress}% }")
-  expect code_as(tab, "Keyframes").ends_with("slide \{ {frames.join(" ")} }")
+  expect flat_code_as(tab, "Keyframes").ends_with("slide \{ {frames.join(" ")} }")
   pairs = found.map(((time, progress)) => "[{F64(time) / 100.0}, {F64(progress) / 100.0}]")
-  expect code_as(tab, "JSON")
+  expect flat_code_as(tab, "JSON")
     .ends_with("[ {pairs.join(", ").replace(".0,", ",").replace(".0]", "]")} ] }")
   tab.click("Save")
   expect tab.downloads().last()?.text() == "{tab.copied() else ""}\n"
@@ -147,24 +139,24 @@ test "Round figures changes Panel's stops, and not its curve, measures or jolts"
   found = expect_round_everywhere(tab)
   expect found.size <= 18
   expect (drawn_curve(tab), tab.texts(css(".report, .speed-graph"))) == before
-  expect ["18%", "619 ms", "684 %/s"].all(figure => tab.texts(css(".report dd")).has(figure))
-  expect tab.texts(css(".jolt strong")) == ["Point 3 jumps by 213 %/s"]
+  expect ["18%", "619 ms", "684 %/s"].all(figure => curve_measures(tab).has(figure))
+  expect jolts(tab) == ["Point 3 jumps by 213 %/s"]
 
   // The stops reach the band's edge at 76% of 800 ms.
   expect found[found.size - 3..] == [(68, 94), (76, 98), (100, 100)]
-  expect measures(tab) == ["18%", "at 320 ms", "608 ms", "to ±2%"]
+  expect stops_measures(tab) == ["18%", "at 320 ms", "608 ms", "to ±2%"]
 }
 
 test "turning it off brings the usual stops back, and each turn is a step to undo" {
   tab = open_page()
-  usual = copy_code(tab)
+  usual = flat_code(tab)
   for _ in 0..2 { tab.click("Round figures") }
 
-  expect copy_code(tab) == usual and usual.contains(" 1.116 31.7%,") and tab.is_visible("13 stops")
+  expect flat_code(tab) == usual and usual.contains(" 1.116 31.7%,") and tab.is_visible("13 stops")
   tab.click("Undo")
   expect tab.is_checked("Round figures") and round_stops(tab).has((33, 114))
   tab.click("Undo")
-  expect not tab.is_checked("Round figures") and copy_code(tab) == usual
+  expect not tab.is_checked("Round figures") and flat_code(tab) == usual
   expect tab.is_disabled("Undo")
 }
 
@@ -188,8 +180,8 @@ test "an import leaves it on" {
   tab.type("Easing", "linear(0, 0.25 25% 75%, 1)")
   tab.click("Import it")
   expect tab.is_checked("Round figures")
-  expect code_as(tab, "JSON").ends_with("[ [0, 0], [0.25, 0.25], [0.75, 0.25], [1, 1] ] }")
-  expect code_as(tab, "Keyframes").contains(" 75% \{ translate: 25% } ")
+  expect flat_code_as(tab, "JSON").ends_with("[ [0, 0], [0.25, 0.25], [0.75, 0.25], [1, 1] ] }")
+  expect flat_code_as(tab, "Keyframes").contains(" 75% \{ translate: 25% } ")
 }
 
 test "the round stops follow her edits, even during a drag" {
@@ -210,11 +202,7 @@ test "the round stops follow her edits, even during a drag" {
 }
 
 test "Round figures works by keyboard, and by touch on a phone" {
-  tab = open_blank_tab()
-  tab.add_touch_screen()
-  tab.set_reduced_motion(true)
-  tab.visit("/")
-  tab.resize(340, 700)
+  tab = open_on_phone(340, 700)
   tab.focus("Tolerance")
   for key in ["tab", "space"] { tab.press(key) }
 
@@ -233,10 +221,10 @@ test "a corner or a still point that isn't round stays exact, and the card says 
   tab.click("Spring")
   expect notes(tab).is_empty()
   tab.click("Round figures")
-  expect copy_code(tab).contains(" 0.985 82%,")
+  expect flat_code(tab).contains(" 0.985 82%,")
   expect notes(tab) == ["1 corner or still point stays exact, not round."]
   enter(tab, "Time", "22.5")
-  expect copy_code(tab).contains(" 1.3 22.5%,")
+  expect flat_code(tab).contains(" 1.3 22.5%,")
   expect notes(tab) == ["2 corners or still points stay exact, not round."]
   tab.click("Round figures")
   expect notes(tab).is_empty()
@@ -247,7 +235,7 @@ test "a tolerance that round stops can't keep is kept, and the card says so" {
   tab.click("Round figures")
   expect notes(tab) == ["Every stop is round."]
   tab.type("Tolerance", "3")
-  long = copy_code(tab).words().list().filter(word => (word.cut('.').1 else "").size > 2)
+  long = flat_code(tab).words().list().filter(word => (word.cut('.').1 else "").size > 2)
   expect long == ["0.054", "0.643", "0.876", "1.085"]
   expect notes(tab) == ["4 stops aren't round, to keep the tolerance."]
   expect tab.texts(css(".summary .hint")) == ["widest gap 0.3%"]

@@ -1,10 +1,8 @@
 import random
 import test_tabs { BrowserTab, css, role }
-import ./driving { drawn_curve, open_page, point_at }
+import ./driving { drawn_curve, nth_knob, open_page, point_at }
 
 with test_tabs
-
-fn knob(place: Int) -> Text { css(":nth-child({place} of .knob)") }
 
 fn selected(tab: BrowserTab) -> Text { tab.name_of(css(".point.selected")) }
 
@@ -37,10 +35,10 @@ fn expect_keys_keep_to_selection(steps: [Step]) {
   tab.click("Point 3")
   for step in steps {
     match step {
-      :focus(place) => tab.focus(knob(place))
+      :focus(place) => tab.focus(nth_knob(place))
       :press(key) => tab.press(key.keys)
       :press_while_holding(place, key) => {
-        tab.hover(knob(place))
+        tab.hover(nth_knob(place))
         tab.pointer_down()
         tab.press(key.keys)
         tab.pointer_up()
@@ -103,7 +101,7 @@ test "from any point or handle, adding a point takes her to it" {
     (open_page(), each((Way.widest, "20"), (:playhead, "85"), (:double_click, "55")))
   tab.type("Playhead", "0.85")
   for place in 1..=tab.count(css(".knob")) {
-    tab.focus(knob(place))
+    tab.focus(nth_knob(place))
     add_by(tab, way)
     expect tab.is_focused(css(".point.selected")) and tab.value("Time") == time
     tab.click("Undo")

@@ -1,9 +1,10 @@
-import test_tabs { BrowserTab, css, open_blank_tab, role }
-import ./driving { drawn_curve, ease_path, enter, import_text, open_page, panel_path }
+import test_tabs { BrowserTab, css }
+import ./driving {
+  copy_code_as, curve_measures, drawn_curve, ease_path, enter, import_text, jolts, open_on_phone,
+  open_page, panel_path,
+}
 
 with test_tabs
-
-fn jolts(tab: BrowserTab) -> List<Text> { tab.texts(css(".jolt strong")) }
 
 fn reasons(tab: BrowserTab) -> List<Text> { tab.texts(css("form [role=alert]")) }
 
@@ -39,13 +40,25 @@ test "Smooth it is on at first, and with it off the stops are corners" {
   expect tab.texts(css(".jump-size")) == ["125 %/s", "125 %/s", "375 %/s", "375 %/s"]
 }
 
+// Tries each text in the open box. Its reason has to have these words, and nothing may change.
+fn expect_refusals(tab: BrowserTab, refused: [(Str, Str)]) {
+  (drawn, saved) = (drawn_curve(tab), tab.stored(:unsent, "design"))
+  for (text, words) in refused {
+    tab.type("Easing", "")
+    expect reasons(tab).is_empty()
+    tab.paste("Easing", text)
+    tab.click("Import it")
+    expect reasons(tab)[0].contains(words) and tab.value("Easing") == text
+    expect drawn_curve(tab) == drawn and tab.stored(:unsent, "design") == saved
+  }
+}
+
 test "a refusal gives its reason, keeps her text, and leaves the design, Undo and Redo alone" {
   set_time_limit(120s)
   tab = open_page()
   for control in ["Ease", "Bounce", "Undo", "Import"] { tab.click(control) }
 
-  saved = tab.stored(:unsent, "design")
-  refused = [
+  expect_refusals(tab, [
     ("opacity 200ms", "no easing"),
     ("opacity 200ms ease, transform 300ms ease-in", "several easings"),
     ("steps(4)", "Steps can't"),
@@ -55,18 +68,10 @@ test "a refusal gives its reason, keeps her text, and leaves the design, Undo an
     ("spring(1, 100, 0)", "three positive numbers"),
     ("spring(1, 100, 1)", "takes 13."),
     ("200ms cubic-bezier(0, 1, 0, 1)", "No curve was found"),
-  ]
-
-  for (pasted, words) in refused {
-    tab.type("Easing", pasted)
-    expect reasons(tab).is_empty()
-    tab.click("Import it")
-    expect reasons(tab)[0].contains(words) and tab.value("Easing") == pasted
-    expect drawn_curve(tab) == ease_path and tab.stored(:unsent, "design") == saved
-  }
+  ])
 
   tab.click("Cancel")
-  expect not tab.is_disabled("Redo")
+  expect drawn_curve(tab) == ease_path and not tab.is_disabled("Redo")
   tab.click("Undo")
   expect drawn_curve(tab) == panel_path and tab.is_disabled("Undo")
 }
@@ -76,7 +81,7 @@ test "a setting that's named ease, or an easing in separate words, is refused an
   tab = open_page()
   tab.click("Import")
   keywords = "ease-in, ease-out or ease-in-out"
-  refused = [
+  expect_refusals(tab, [
     (`gsap.to(".box", { x: 100, duration: 1, ease: "bounce.out" })`, "no easing"),
     (`transition={{ duration: 0.3, ease: [0.34, 1.56, 0.64, 1] }}`, "no easing"),
     (`{ "ease": "bounce.out" }`, "no easing"),
@@ -86,24 +91,17 @@ test "a setting that's named ease, or an easing in separate words, is refused an
     ("Ease In Out", keywords),
     ("Ease in and out", keywords),
     (`open ? "ease-out" : "ease-in"`, "several easings"),
-  ]
-
-  for (pasted, words) in refused {
-    tab.paste("Easing", pasted)
-    tab.click("Import it")
-    expect reasons(tab).any(reason => reason.contains(words)) and tab.value("Easing") == pasted
-    expect drawn_curve(tab) == panel_path and tab.stored(:unsent, "design") is none
-    tab.type("Easing", "")
-  }
+  ])
 
   tab.click("Cancel")
+  expect drawn_curve(tab) == panel_path and tab.stored(:unsent, "design") is none
   expect tab.is_disabled("Undo") and tab.is_disabled("Redo")
 }
 
 test "the value of a setting that's named ease is imported" {
   tab = open_page()
   import_text(tab, `{ ease: "cubic-bezier(0.34, 1.56, 0.64, 1)" }`)
-  expect tab.texts(css(".report dd"))[0] == "9.8%"
+  expect curve_measures(tab)[0] == "9.8%"
   import_text(tab, `{ "ease": "ease-out" }`)
   expect jolts(tab) == ["Start jumps by 216 %/s"]
   import_text(tab, "transition: opacity 200ms ease;")
@@ -113,9 +111,7 @@ test "the value of a setting that's named ease is imported" {
 
 test "the page's own Keyframes export is refused, and changes nothing" {
   tab = open_page()
-  tab.click(role(:tab, "Keyframes"))
-  tab.click("Copy code")
-  pasted = tab.copied() else panic("it was copied")
+  pasted = copy_code_as(tab, "Keyframes")
   import_text(tab, pasted)
   expect reasons(tab) == ["Keyframes can't be imported, but the CSS export can."]
   expect tab.value("Easing") == pasted
@@ -141,11 +137,7 @@ test "the keyboard alone can import, and no key changes the curve behind the box
 }
 
 test "on a phone, the box and its reason fit the screen, even with a long text" {
-  tab = open_blank_tab()
-  tab.add_touch_screen()
-  tab.set_reduced_motion(true)
-  tab.visit("/")
-  tab.resize(340, 700)
+  tab = open_on_phone(340, 700)
   tab.tap("Import")
   tab.paste("Easing", "linear(\n{"0,\n".repeat(200)}0.5)")
   tab.tap("Import it")

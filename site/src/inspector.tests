@@ -1,5 +1,8 @@
 import test_tabs { BrowserTab, css, open_tab, role, wait }
-import ./driving { drawn_curve, enter, open_curve, open_page, panel_path, point_at, pull }
+import ./driving {
+  curve_measures, drawn_curve, enter, jolts, nth_knob, open_curve, open_page, panel_path, point_at,
+  pull,
+}
 import ./samples { scattered }
 
 with test_tabs
@@ -93,7 +96,7 @@ test "from any knob, the keyboard reaches every field that a click on it offers"
   tab = open_page()
   fields = ["Time", "Progress", "Speed before", "Speed after", "Keep smooth"]
   for place in 1..=tab.count(css(".knob")) {
-    knob = css(":nth-child({place} of .knob)")
+    knob = nth_knob(place)
     tab.click(knob)
     (shown, offered) = (figures(tab), fields.filter(field => tab.is_enabled(field)))
     tab.press_in(knob, "enter")
@@ -142,7 +145,7 @@ test "a time that's typed after Enter replaces the old one, and is one step to u
   tab.click("Point 2")
   press_keys(tab, "enter 3 0 enter")
   expect figures(tab)[..3] == ["Point 2", "30", "118"]
-  expect tab.texts(css(".report dd"))[..2] == ["18%", "at 240 ms"]
+  expect curve_measures(tab)[..2] == ["18%", "at 240 ms"]
   tab.click("Undo")
   expect drawn_curve(tab) == panel_path and tab.is_disabled("Undo")
 }
@@ -175,10 +178,10 @@ test "it replaces the speed at the finish and at the start" {
   tab.click("Steady")
   tab.click("Point 2")
   press_keys(tab, "enter 0 enter")
-  expect tab.texts(css(".jolt strong")) == ["Start jumps by 125 %/s"]
+  expect jolts(tab) == ["Start jumps by 125 %/s"]
   tab.click("Point 1")
   press_keys(tab, "enter 5 0 enter")
-  expect tab.texts(css(".jolt strong")) == ["Start jumps by 50 %/s"]
+  expect jolts(tab) == ["Start jumps by 50 %/s"]
 }
 
 test "Enter twice changes nothing, and the figure is replaced on her next visit too" {
@@ -220,7 +223,7 @@ test "from any knob, Enter changes nothing, and the figure that she types is the
   size = each(2, 3, 5)
   tab = open_curve(scattered(size, u32(size)))
   for place in 1..=tab.count(css(".knob")) {
-    tab.focus(css(":nth-child({place} of .knob)"))
+    tab.focus(nth_knob(place))
     expect_typed_figure_is_whole_entry(tab)
   }
 }

@@ -1,18 +1,18 @@
-import json
 import test_tabs { BrowserTab, css, open_tab }
 import ./design { Design }
-import ./driving { drawn_curve, enter, import_text, open_page, path, place, pull }
+import ./driving {
+  copy_code, curve_measures, drawn_curve, enter, import_text, jolts, on_one_line, open_design,
+  open_page, path, place, pull,
+}
 import ./samples { scattered }
 
 with test_tabs
-
-fn listed(tab: BrowserTab) -> List<Text> { tab.texts(css(".jolt strong")) }
 
 test "a jolt is listed, and marked on both graphs" {
   tab = open_tab("/")
 
   // Slopes of -1.1 and 0.6, over 0.8 seconds, are -137.5 and 75 percent a second.
-  expect listed(tab) == ["Point 3 jumps by 213 %/s"] and tab.is_visible("From -138 to 75 %/s")
+  expect jolts(tab) == ["Point 3 jumps by 213 %/s"] and tab.is_visible("From -138 to 75 %/s")
   expect place(tab, ".jolt-ring") == (68.0, 20.667)
   expect path(tab, ".jump") == "M680,138000 L680,-75000"
   expect tab.texts(css(".jump-size")) == ["213 %/s"]
@@ -33,60 +33,55 @@ test "smoothing a jolt clears it everywhere" {
   expect tab.count(css(".jolt, .jolt-ring, .jump, .jump-size")) == 0
 }
 
-fn measures(tab: BrowserTab) -> List<Text> { tab.texts(css(".report dd")) }
-
 test "smoothing the start of ease-out really eases it in, and is one step to undo" {
   tab = open_page()
   import_text(tab, "ease-out")
   imported = drawn_curve(tab)
   tab.click("Smooth Start")
-  expect drawn_curve(tab) == "M0,0 C200,0 580,-1000 1000,-1000" and listed(tab).is_empty()
-  expect [0, 2, 4].map(i => measures(tab)[i]) == ["None", "716 ms", "187 %/s"]
+  expect drawn_curve(tab) == "M0,0 C200,0 580,-1000 1000,-1000" and jolts(tab).is_empty()
+  expect [0, 2, 4].map(i => curve_measures(tab)[i]) == ["None", "716 ms", "187 %/s"]
   expect tab.texts(css(".comparison strong")) == ["12.7%"]
   tab.click("Undo")
-  expect drawn_curve(tab) == imported and listed(tab) == ["Start jumps by 216 %/s"]
+  expect drawn_curve(tab) == imported and jolts(tab) == ["Start jumps by 216 %/s"]
 }
 
 test "smoothing the finish of ease-in really eases it out" {
   tab = open_page()
   import_text(tab, "ease-in")
   tab.click("Smooth Finish")
-  expect drawn_curve(tab) == "M0,0 C420,0 800,-1000 1000,-1000" and measures(tab)[2] == "757 ms"
+  expect drawn_curve(tab) == "M0,0 C420,0 800,-1000 1000,-1000"
+    and curve_measures(tab)[2] == "757 ms"
 }
 
 test "smoothing doesn't lengthen a long handle, or one of an inner point" {
   tab = open_page()
   tab.click("Steady")
   tab.click("Smooth Start")
-  tab.click("Copy code")
-  code = tab.copied() else panic("it was copied")
-  expect code.words()
-    .list()
-    .join(" ")
+  expect on_one_line(copy_code(tab))
     .contains("linear( 0 0%, 0.037 14%, 0.153 30%, 0.413 53%, 0.937 94%, 1 100% )")
-  expect listed(tab) == ["Finish jumps by 125 %/s"]
+  expect jolts(tab) == ["Finish jumps by 125 %/s"]
   tab.click("Undo")
   tab.click("Panel")
   tab.click("Smooth Point 3")
-  expect measures(tab)[2] == "693 ms"
+  expect curve_measures(tab)[2] == "693 ms"
 }
 
 test "a join is flagged only while its jump is over the limit" {
   tab = open_tab("/")
   tab.click("Steady")
   enter(tab, "Jolt limit", "125")
-  expect listed(tab).is_empty()
+  expect jolts(tab).is_empty()
   enter(tab, "Jolt limit", each("124", "124.9", "-5"))
-  expect listed(tab) == ["Start jumps by 125 %/s", "Finish jumps by 125 %/s"]
+  expect jolts(tab) == ["Start jumps by 125 %/s", "Finish jumps by 125 %/s"]
   expect tab.texts(css(".jolt-count")) == ["2 jolts"]
   tab.click("Smooth Finish")
-  expect listed(tab) == ["Start jumps by 125 %/s"]
+  expect jolts(tab) == ["Start jumps by 125 %/s"]
 }
 
 test "a jolt shows while the drag that makes it is still going" {
   tab = open_tab("/")
   pull(tab, "Handle after point 1", 0.1, 0.5)
-  expect listed(tab).size == 2 and listed(tab)[0].starts_with("Start jumps")
+  expect jolts(tab).size == 2 and jolts(tab)[0].starts_with("Start jumps")
 }
 
 fn centers(tab: BrowserTab, selector: Str) -> List<(F64, F64)> {
@@ -100,9 +95,8 @@ test "on a curve of 24 points, just the flagged joins are listed and marked, eac
   flagged = List.filled_by(24, i => i).filter(i => found[i].is_flagged)
   expect 6 < flagged.size < 24
 
-  tab = open_page()
-  tab.store(:unsent, "design", json.encode(design))
-  expect listed(tab) == flagged.map(i => "{design.curve.name_of(i)} jumps by {found[i].jump} %/s")
+  tab = open_design(design)
+  expect jolts(tab) == flagged.map(i => "{design.curve.name_of(i)} jumps by {found[i].jump} %/s")
   expect tab.texts(css(".jolt p"))
     == flagged.map(i => "From {found[i].before} to {found[i].after} %/s")
   expect tab.texts(css(".jump-size")) == flagged.map(i => "{found[i].jump} %/s")

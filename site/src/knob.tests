@@ -1,5 +1,7 @@
 import test_tabs { BrowserTab, css, open_blank_tab, open_tab }
-import ./driving { drawn_curve, enter, open_page, panel_path, pixel, point_at, pull }
+import ./driving {
+  drawn_curve, enter, nth_knob, open_on_phone, open_page, panel_path, pixel, point_at, pull,
+}
 import ./presets { Preset }
 
 with test_tabs
@@ -168,15 +170,6 @@ test "a sideways arrow key doesn't flatten a handle that can go no further" {
   expect tab.value("Speed before") == speed
 }
 
-fn open_on_touch_screen(width: Int) -> BrowserTab {
-  tab = open_blank_tab()
-  tab.add_touch_screen()
-  tab.set_reduced_motion(true)
-  tab.resize(width, 800)
-  tab.visit("/")
-  tab
-}
-
 // Returns the middle of each match, in pixels from the top left corner of the graph.
 fn middles(tab: BrowserTab, target: Str) -> List<(F64, F64)> {
   plot = tab.bounding_box(css("#curve-plot"))
@@ -185,7 +178,7 @@ fn middles(tab: BrowserTab, target: Str) -> List<(F64, F64)> {
 }
 
 test "on a phone, a finger on one of Spring's last handles drags that one" {
-  tab = open_on_touch_screen(390)
+  tab = open_on_phone(390, 800)
   tab.click("Spring")
   (x, y) = middles(tab, "Handle after point 5")[0]
   tab.finger_down(css("#curve-plot"), x, y)
@@ -196,12 +189,12 @@ test "on a phone, a finger on one of Spring's last handles drags that one" {
 
 test "on the narrowest phone, a touch on any mark of any preset takes that knob" {
   set_time_limit(120s)
-  tab = open_on_touch_screen(340)
+  tab = open_on_phone(340, 800)
   for preset in Preset.all {
     tab.click(preset.label)
     for i, (x, y) in middles(tab, css(".knob")) {
       tab.finger_down(css("#curve-plot"), x, y)
-      expect tab.is_focused(css(":nth-child({i + 1} of .knob)"))
+      expect tab.is_focused(nth_knob(i + 1))
       tab.cancel_touch()
     }
   }

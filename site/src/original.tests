@@ -1,6 +1,8 @@
-import codec
-import test_tabs { BrowserTab, css, role }
-import ./driving { drawn_curve, ease_path, enter, import_text, open_page, path, pull, style }
+import test_tabs { BrowserTab, css }
+import ./driving {
+  copy_code_as, drawn_curve, ease_path, enter, follow_link, import_text, link_to, open_page, path,
+  pull, style,
+}
 
 with test_tabs
 
@@ -21,12 +23,6 @@ fn ease_beside_linear() -> BrowserTab {
   tab
 }
 
-fn open_link_from(sender: BrowserTab) -> BrowserTab {
-  sender.click("Copy link")
-  (_, some(fragment)) = (sender.copied() else "").cut('#') else panic("the link has a fragment")
-  open_page(address: "/#{fragment}", browser: "receiver")
-}
-
 test "the original outlasts a preset, a new Duration, a reload and a link" {
   set_time_limit(120s)
   tab = ease_beside_linear()
@@ -35,7 +31,7 @@ test "the original outlasts a preset, a new Duration, a reload and a link" {
   expect tab.value("Duration") == "300" and gap(tab) == "12.1%"
   tab.reload()
   expect gap(tab) == "12.1%"
-  receiver = open_link_from(tab)
+  receiver = follow_link(tab)
   expect path(receiver, ".original") == straight_path and gap(receiver) == "12.1%"
 }
 
@@ -43,7 +39,7 @@ test "a link carries a spring or a list of stops exactly" {
   set_time_limit(120s)
   tab = open_page()
   import_text(tab, each("spring(1.1, 170, 12.5)", "linear(0, 0.7, 1.1, 0.996)"))
-  receiver = open_link_from(tab)
+  receiver = follow_link(tab)
   expect receiver.stored(:unsent, "design") == tab.stored(:unsent, "design")
   expect path(receiver, ".original") == path(tab, ".original")
 }
@@ -60,9 +56,8 @@ test "Forget original removes all of it, by keyboard too, and Undo brings it bac
 fn measures_jolts_and_code(tab: BrowserTab) -> List<Text> {
   var shown = tab.texts(css(".report, .speed-graph")) + [drawn_curve(tab)]
   for format in ["CSS", "Keyframes", "JSON"] {
-    tab.click(role(:tab, format))
-    tab.click("Copy code")
-    shown.extend(tab.texts(css(".export .choices")) + [tab.copied() else panic("it was copied")])
+    shown.push(copy_code_as(tab, format))
+    shown.extend(tab.texts(css(".export .choices")))
   }
 
   shown
@@ -153,7 +148,7 @@ test "a design or a link from before opens with no original and no warning" {
     tab.store(:unsent, "design", earlier_design)
     tab.reload()
   } else {
-    tab.visit("/#design={codec.base64_url(earlier_design)}")
+    tab.visit(link_to(earlier_design))
   }
 
   expect ["Duration", "Jolt limit", "Settled within", "Tolerance"].map(field => tab.value(field))

@@ -1,14 +1,12 @@
 import test_tabs { BrowserTab, css, open_blank_tab, open_tab }
-import ./driving { enter, open_page, path, place }
+import ./driving { curve_measures, enter, open_page, path, place }
 
 with test_tabs
-
-fn measures(tab: BrowserTab) -> List<Text> { tab.texts(css(".report dd")) }
 
 // These figures were worked out separately, from a million samples of each segment.
 test "the panel's measures are listed, and marked on the graph" {
   tab = open_tab("/")
-  expect measures(tab) == ["18%", "at 320 ms", "619 ms", "to ±2%", "684 %/s", "at 121 ms"]
+  expect curve_measures(tab) == ["18%", "at 320 ms", "619 ms", "to ±2%", "684 %/s", "at 121 ms"]
   expect path(tab, ".overshoot") == "M400,-1180 L400,-1000" and tab.is_visible("18% over")
   expect (place(tab, ".overshoot-mark").0, place(tab, ".settling-mark").0) == (40.0, 77.393)
   expect path(tab, ".settling").starts_with("M773.93,-1000")
@@ -19,7 +17,7 @@ test "a shorter duration shortens the times, and raises the speeds and the jolts
   tab.click("Steady")
   enter(tab, "Duration", "200")
   enter(tab, "Settled within", "5")
-  expect measures(tab)[..5] == ["None", "peaks at 100%", "190 ms", "to ±5%", "500 %/s"]
+  expect curve_measures(tab)[..5] == ["None", "peaks at 100%", "190 ms", "to ±5%", "500 %/s"]
   expect tab.is_visible("Start jumps by 500 %/s") and tab.count(css(".overshoot")) == 0
   expect ["y", "height"].map(name => tab.attribute(css(".band"), name))
     == [some("-1050"), some("100")]
@@ -36,7 +34,7 @@ test "the top speed counts a move backward" {
   tab = open_tab("/")
   tab.click("Point 3")
   enter(tab, "Speed before", "-2000")
-  expect measures(tab)[4..] == ["2000 %/s", "at 544 ms"]
+  expect curve_measures(tab)[4..] == ["2000 %/s", "at 544 ms"]
 }
 
 test "Duration takes a time with its unit, and then shows it in milliseconds" {

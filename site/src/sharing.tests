@@ -1,5 +1,8 @@
 import test_tabs { css }
-import ./driving { drawn_curve, ease_path, enter, open_page, panel_path }
+import ./driving {
+  copied_link, drawn_curve, ease_path, enter, follow_link, link_to, open_design, open_page,
+  panel_path,
+}
 import ./paths
 import ./samples { scattered }
 
@@ -11,10 +14,7 @@ fn link_to_quick_ease() -> Text {
   tab = open_page(browser: "sender")
   tab.click("Ease")
   enter(tab, "Duration", "240")
-  tab.click("Copy link")
-  (site, some(fragment)) = (tab.copied() else "").cut('#') else panic("the link has a fragment")
-  expect site.starts_with("http")
-  "/#{fragment}"
+  copied_link(tab)
 }
 
 test "a link opens its design once, and a reload keeps later changes" {
@@ -44,8 +44,6 @@ test "a link that's been cut short says so" {
   expect tab.is_visible(refusal)
   expect drawn_curve(tab) == panel_path
 }
-
-fn link_to(design: Str) -> Text { "/#design={codec.base64_url(design)}" }
 
 // This is written out, so that links which have been sent go on working.
 const sound_design = `{"curve":{"points":[`
@@ -157,14 +155,12 @@ test "a well-formed link that breaks a rule is refused, and the work is kept" {
 }
 
 test "Round figures and its stops outlast a reload, and go with a link" {
-  sender = open_page(browser: "sender")
+  sender = open_page()
   for control in ["Round figures", "Two-step"] { sender.click(control) }
 
   code = sender.texts(css(".export .output"))
   sender.reload()
-  sender.click("Copy link")
-  (_, some(fragment)) = (sender.copied() else "").cut('#') else panic("the link has a fragment")
-  for tab in [sender, open_page(address: "/#{fragment}")] {
+  for tab in [sender, follow_link(sender)] {
     expect tab.is_checked("Round figures") and tab.texts(css(".export .output")) == code
   }
 }
@@ -186,10 +182,6 @@ test "a design and a link from before Round figures open with it off, and no war
 
 test "a link carries every figure of a curve of 24 points" {
   sent = Design { curve: scattered(24, 1), duration: 70, jolt_limit: 3, band: 199, tolerance: 49 }
-  sender = open_page(browser: "sender")
-  sender.store(:unsent, "design", json.encode(sent))
-  sender.click("Copy link")
-  (_, some(fragment)) = (sender.copied() else "").cut('#') else panic("the link has a fragment")
-  expect json.decode<Design>(open_page(address: "/#{fragment}").stored(:unsent, "design") else "")
-    == sent
+  receiver = follow_link(open_design(sent))
+  expect json.decode<Design>(receiver.stored(:unsent, "design") else "") == sent
 }

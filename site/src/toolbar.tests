@@ -1,8 +1,7 @@
-import codec
 import json
 import test_tabs
 import ./design { Design }
-import ./driving { drawn_curve, ease_path, enter, open_page, panel_path }
+import ./driving { drawn_curve, ease_path, enter, link_to, open_page, panel_path }
 
 with test_tabs
 
@@ -51,7 +50,7 @@ test "however little she has changed the curve, nothing replaces it without a ye
     expect drawn_curve(tab) == drawn and tab.stored(:unsent, "design") == saved
   }
 
-  tab.visit("/#design={codec.base64_url(json.encode(Design.first()))}")
+  tab.visit(link_to(json.encode(Design.first())))
   tab.press("escape")
   tab.reload()
   expect drawn_curve(tab) == drawn and tab.stored(:unsent, "design") == saved
