@@ -1,10 +1,10 @@
-import test_tabs { css, open_tab, role }
+import test_tabs { css, role }
 import ./driving { drawn_curve, ease_path, open_page, panel_path, path }
 
 with test_tabs
 
 test "the page opens with a panel's curve, on labeled axes" {
-  tab = open_tab("/")
+  tab = open_page()
   expect drawn_curve(tab) == panel_path
   expect path(tab, ".arms.selected") == "M400,-1180 L180,-1180 M400,-1180 L490,-1180"
   expect tab.attribute(role(:img, "Progress against time"), "viewBox") == "0 -1250 1000 1500"
@@ -13,7 +13,7 @@ test "the page opens with a panel's curve, on labeled axes" {
 }
 
 test "a preset replaces the curve" {
-  tab = open_tab("/")
+  tab = open_page()
   tab.click("Ease")
   expect drawn_curve(tab) == ease_path
   expect tab.texts(css(".presets [aria-pressed=true]")) == ["Ease"]

@@ -1,10 +1,10 @@
-import test_tabs { BrowserTab, css, open_tab }
+import test_tabs { BrowserTab, css }
 import ./driving { drawn_curve, ease_path, enter, open_page, panel_path, point_at, pull }
 
 with test_tabs
 
 test "a whole drag is one step to undo and redo, and a click is none" {
-  tab = open_tab("/")
+  tab = open_page()
   tab.click("Point 3")
   expect tab.is_disabled("Undo") and tab.is_disabled("Redo")
   pull(tab, "Point 2", 0.3, 0.6)
@@ -18,7 +18,7 @@ test "a whole drag is one step to undo and redo, and a click is none" {
 }
 
 test "a run of arrow keys on one knob is one step" {
-  tab = open_tab("/")
+  tab = open_page()
   for knob in ["Point 2", "Point 2", "Point 3", "Point 3"] { tab.press_in(knob, "up") }
 
   tab.press("ctrl+z")
@@ -33,7 +33,7 @@ test "a run of arrow keys on one knob is one step" {
 }
 
 test "Undo in the middle of a drag takes back only the drag" {
-  tab = open_tab("/")
+  tab = open_page()
   tab.click("Ease")
   pull(tab, "Handle after point 1", 0.3, 0.6)
   tab.press("ctrl+z")
@@ -42,7 +42,7 @@ test "Undo in the middle of a drag takes back only the drag" {
 }
 
 test "a point that's removed while it's held doesn't pass the drag to its neighbor" {
-  tab = open_tab("/")
+  tab = open_page()
   pull(tab, "Point 2", 0.05, 0.6)
   tab.press(each("delete", "backspace"))
   point_at(tab, 0.2, 0.2)
@@ -61,7 +61,7 @@ test "a point that's removed before the pointer has moved doesn't pass the drag 
 }
 
 test "a field keeps its own keys" {
-  tab = open_tab("/")
+  tab = open_page()
   tab.press_in("Time", "backspace")
   expect tab.count(css(".point")) == 4
   tab.press_in("Point 1", "a")
@@ -115,7 +115,7 @@ test "Enter twice on Add a point adds two" {
 }
 
 test "the help opens and closes" {
-  tab = open_tab("/")
+  tab = open_page()
   tab.press("?")
   expect tab.is_visible("Shaping a curve")
   tab.click("Close")

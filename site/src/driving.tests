@@ -1,7 +1,8 @@
-// What the page tests share.
+// What the page tests share. A test begins with `open_page`, or a helper that's built like it. Only
+// one that sets the browser up in some other way calls `open_blank_tab` itself.
 import codec
 import json
-import test_tabs { BrowserTab, css, open_blank_tab, role }
+import test_tabs { BrowserTab, css, open_blank_tab, open_tab, role }
 import ./curve { Curve }
 import ./design { Design }
 
@@ -17,6 +18,9 @@ pub fn open_page(address: Str = "/", browser: Str = "tab") -> BrowserTab {
   tab.visit(address)
   tab
 }
+
+// Opens it as most people get it, for the tests that are about its playing.
+pub fn open_playing_page() -> BrowserTab { open_tab("/") }
 
 pub fn open_design(design: Design) -> BrowserTab {
   tab = open_page()

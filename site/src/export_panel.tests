@@ -1,4 +1,4 @@
-import test_tabs { BrowserTab, css, open_tab }
+import test_tabs { BrowserTab, css }
 import ./design { Design }
 import ./driving {
   copy_code, copy_code_as, curve_measures, drawn_curve, enter, jolts, on_one_line, open_curve,
@@ -14,7 +14,7 @@ fn flat_code(tab: BrowserTab) -> Text { on_one_line(copy_code(tab)) }
 fn flat_code_as(tab: BrowserTab, format: Str) -> Text { on_one_line(copy_code_as(tab, format)) }
 
 fn roughest_ease() -> BrowserTab {
-  tab = open_tab("/")
+  tab = open_page()
   tab.click("Ease")
   tab.type("Tolerance", "50")
   tab
@@ -33,7 +33,7 @@ test "the stops that are counted, drawn and copied are the same ones" {
 }
 
 test "the other formats can be copied and downloaded, and have the duration" {
-  tab = open_tab("/")
+  tab = open_page()
   tab.click("Steady")
   enter(tab, "Duration", "250")
   expect flat_code_as(tab, "Keyframes")

@@ -1,4 +1,4 @@
-import test_tabs { BrowserTab, css, open_tab, role, wait }
+import test_tabs { BrowserTab, css, role, wait }
 import ./driving {
   curve_measures, drawn_curve, enter, jolts, nth_knob, open_curve, open_page, panel_path, point_at,
   pull,
@@ -13,7 +13,7 @@ fn figures(tab: BrowserTab) -> List<Text> {
 }
 
 test "it shows the point that was clicked" {
-  tab = open_tab("/")
+  tab = open_page()
   tab.click("Point 3")
   expect figures(tab) == ["Point 3", "68", "94", "-138", "75"]
   tab.click("Point 4")
@@ -23,7 +23,7 @@ test "it shows the point that was clicked" {
 }
 
 test "a typed figure is taken, or the nearest that's allowed" {
-  tab = open_tab("/")
+  tab = open_page()
   enter(tab, "Progress", "112.5")
   enter(tab, "Time", "99999999999999999999")
   enter(tab, "Speed after", "-50")
@@ -32,20 +32,20 @@ test "a typed figure is taken, or the nearest that's allowed" {
 }
 
 test "an entry that isn't a number changes nothing" {
-  tab = open_tab("/")
+  tab = open_page()
   enter(tab, "Time", each("soon", "", "NaN"))
   expect drawn_curve(tab) == panel_path
 }
 
 test "an unfinished entry goes to its own point when another is clicked" {
-  tab = open_tab("/")
+  tab = open_page()
   tab.type("Progress", "110")
   tab.click("Point 3")
   expect drawn_curve(tab) == panel_path.replace("1180", "1100") and tab.value("Progress") == "94"
 }
 
 test "handles turn separately until the point is kept smooth" {
-  tab = open_tab("/")
+  tab = open_page()
   tab.click("Keep smooth")
   enter(tab, "Speed after", "-310")
   expect tab.value("Speed before") == "0"
@@ -54,7 +54,7 @@ test "handles turn separately until the point is kept smooth" {
 }
 
 test "points are added in the widest gap, and removed" {
-  tab = open_tab("/")
+  tab = open_page()
   tab.click("Steady")
   tab.click("Add a point")
   expect figures(tab) == ["Point 2", "50", "50", "125", "125"]
@@ -66,7 +66,7 @@ test "points are added in the widest gap, and removed" {
 }
 
 test "a double click adds a point at that time, unless it's on a knob" {
-  tab = open_tab("/")
+  tab = open_page()
   tab.double_click("Handle after point 1")
   expect drawn_curve(tab) == panel_path
   tab.double_click(css("#curve-plot"))
@@ -141,7 +141,7 @@ fn press_keys(tab: BrowserTab, keys: Str) {
 }
 
 test "a time that's typed after Enter replaces the old one, and is one step to undo" {
-  tab = open_tab("/")
+  tab = open_page()
   tab.click("Point 2")
   press_keys(tab, "enter 3 0 enter")
   expect figures(tab)[..3] == ["Point 2", "30", "118"]
@@ -151,7 +151,7 @@ test "a time that's typed after Enter replaces the old one, and is one step to u
 }
 
 test "it replaces the time of a point that she has just added" {
-  tab = open_tab("/")
+  tab = open_page()
   tab.click("Point 3")
   press_keys(tab, "a shift+up enter 2 5 enter")
   expect figures(tab)[..3] == ["Point 2", "25", "79.3"]
@@ -160,21 +160,21 @@ test "it replaces the time of a point that she has just added" {
 }
 
 test "Tab goes on from there to replace the progress" {
-  tab = open_tab("/")
+  tab = open_page()
   tab.click("Point 2")
   press_keys(tab, "enter 3 0 tab 1 1 0 enter")
   expect figures(tab)[..3] == ["Point 2", "30", "110"]
 }
 
 test "it replaces the time after Enter on a handle" {
-  tab = open_tab("/")
+  tab = open_page()
   tab.click("Handle after point 3")
   press_keys(tab, "enter 7 0 enter")
   expect figures(tab)[..3] == ["Point 3", "70", "94"]
 }
 
 test "it replaces the speed at the finish and at the start" {
-  tab = open_tab("/")
+  tab = open_page()
   tab.click("Steady")
   tab.click("Point 2")
   press_keys(tab, "enter 0 enter")
@@ -185,7 +185,7 @@ test "it replaces the speed at the finish and at the start" {
 }
 
 test "Enter twice changes nothing, and the figure is replaced on her next visit too" {
-  tab = open_tab("/")
+  tab = open_page()
   tab.click("Point 2")
   press_keys(tab, "enter enter")
   expect drawn_curve(tab) == panel_path and tab.is_disabled("Undo")
@@ -195,7 +195,7 @@ test "Enter twice changes nothing, and the figure is replaced on her next visit 
 }
 
 test "an arrow key after Enter lets her edit the old figure" {
-  tab = open_tab("/")
+  tab = open_page()
   tab.click("Point 2")
   press_keys(tab, "enter right . 5 enter")
   expect figures(tab)[..3] == ["Point 2", "40.5", "118"]

@@ -1,4 +1,4 @@
-import test_tabs { BrowserTab, css, open_tab }
+import test_tabs { BrowserTab, css }
 import ./design { Design }
 import ./driving {
   copy_code, curve_measures, drawn_curve, enter, import_text, jolts, on_one_line, open_design,
@@ -9,7 +9,7 @@ import ./samples { scattered }
 with test_tabs
 
 test "a jolt is listed, and marked on both graphs" {
-  tab = open_tab("/")
+  tab = open_page()
 
   // Slopes of -1.1 and 0.6, over 0.8 seconds, are -137.5 and 75 percent a second.
   expect jolts(tab) == ["Point 3 jumps by 213 %/s"] and tab.is_visible("From -138 to 75 %/s")
@@ -19,7 +19,7 @@ test "a jolt is listed, and marked on both graphs" {
 }
 
 test "the speed graph has both sides of a join, and starts and ends at rest" {
-  tab = open_tab("/")
+  tab = open_page()
   line = path(tab, ".speed")
   expect line.starts_with("M0,0 ") and line.ends_with(" L1000,0")
   expect line.contains(" L680,137500 L680,-75000 ")
@@ -27,7 +27,7 @@ test "the speed graph has both sides of a join, and starts and ends at rest" {
 }
 
 test "smoothing a jolt clears it everywhere" {
-  tab = open_tab("/")
+  tab = open_page()
   tab.click("Smooth Point 3")
   expect tab.is_visible("No jolts, from start to finish.")
   expect tab.count(css(".jolt, .jolt-ring, .jump, .jump-size")) == 0
@@ -67,7 +67,7 @@ test "smoothing doesn't lengthen a long handle, or one of an inner point" {
 }
 
 test "a join is flagged only while its jump is over the limit" {
-  tab = open_tab("/")
+  tab = open_page()
   tab.click("Steady")
   enter(tab, "Jolt limit", "125")
   expect jolts(tab).is_empty()
@@ -79,7 +79,7 @@ test "a join is flagged only while its jump is over the limit" {
 }
 
 test "a jolt shows while the drag that makes it is still going" {
-  tab = open_tab("/")
+  tab = open_page()
   pull(tab, "Handle after point 1", 0.1, 0.5)
   expect jolts(tab).size == 2 and jolts(tab)[0].starts_with("Start jumps")
 }

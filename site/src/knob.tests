@@ -1,4 +1,4 @@
-import test_tabs { BrowserTab, css, open_blank_tab, open_tab }
+import test_tabs { BrowserTab, css, open_blank_tab }
 import ./driving {
   drawn_curve, enter, nth_knob, open_on_phone, open_page, panel_path, pixel, point_at, pull,
 }
@@ -14,7 +14,7 @@ fn is_within_a_pixel(tab: BrowserTab, knob: Str, time: F64, progress: F64) -> Bo
 }
 
 test "a point or a handle follows the pointer, and stays where it's dropped" {
-  tab = open_tab("/")
+  tab = open_page()
   knob = each("Point 2", "Handle before point 2", "Handle after point 1")
   pull(tab, knob, 0.3, 0.6)
   expect is_within_a_pixel(tab, knob, 0.3, 0.6) and drawn_curve(tab) != panel_path
@@ -32,14 +32,14 @@ test "a knob that was only clicked doesn't go on following the pointer" {
 }
 
 test "a handle that's dragged past the next point stops short of it" {
-  tab = open_tab("/")
+  tab = open_page()
   pull(tab, "Handle after point 1", 0.9, 0.0)
   tab.pointer_up()
   expect drawn_curve(tab) == panel_path.replace("C140,0", "C399,0")
 }
 
 test "the graph makes room once a point is dropped at its edge" {
-  tab = open_tab("/")
+  tab = open_page()
   pull(tab, "Point 2", 0.4, 1.3)
   expect tab.texts(css(".editor .level")).last() == "125%"
   tab.pointer_up()
@@ -47,7 +47,7 @@ test "the graph makes room once a point is dropped at its edge" {
 }
 
 test "Escape abandons a drag" {
-  tab = open_tab("/")
+  tab = open_page()
   pull(tab, "Point 2", 0.3, 0.6)
   tab.press("escape")
   point_at(tab, 0.2, 0.2)
@@ -98,7 +98,7 @@ test "a second finger is ignored, and a canceled touch changes nothing" {
 }
 
 test "the arrow keys move a knob, and further with Shift" {
-  tab = open_tab("/")
+  tab = open_page()
   tab.click("Ease")
   for key in ["shift+up", "down", "shift+left", "right"] {
     tab.press_in("Handle after point 1", key)

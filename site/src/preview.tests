@@ -1,5 +1,5 @@
-import test_tabs { BrowserTab, css, open_blank_tab, open_tab, wait }
-import ./driving { place, style }
+import test_tabs { BrowserTab, css, open_blank_tab, wait }
+import ./driving { drawn_curve, open_page, open_playing_page, panel_path, place, pull, style }
 
 with test_tabs
 
@@ -19,7 +19,7 @@ fn advance(tab: BrowserTab, time: Duration) -> F64 {
 }
 
 test "scrubbing pauses, and puts the samples and both playheads at that moment" {
-  tab = open_tab("/")
+  tab = open_playing_page()
   tab.type("Playhead", "0.4")
   wait(1s)
   expect samples(tab) == [118.0, 1.0, 1.18, 71.0] and tab.texts(css(".clock")) == ["320 ms"]
@@ -32,14 +32,14 @@ test "scrubbing pauses, and puts the samples and both playheads at that moment" 
 }
 
 test "a box that winds up slides backward, but isn't turned inside out" {
-  tab = open_tab("/")
+  tab = open_page()
   tab.click("Wind-up")
   tab.type("Playhead", "0.26")
   expect samples(tab) == [-14.0, 0.0, 0.0, 5.0]
 }
 
 test "the samples can follow the exported stops" {
-  tab = open_tab("/")
+  tab = open_page()
   tab.click("Ease")
   tab.type("Tolerance", "50")
   tab.type("Playhead", "0.25")
@@ -51,7 +51,7 @@ test "the samples can follow the exported stops" {
 }
 
 test "it plays in real time or at a quarter of it, pauses, and repeats" {
-  tab = open_tab("/")
+  tab = open_playing_page()
   wait(400ms)
   expect advance(tab, 400ms).is_near(50.0, 2.5)
   tab.click("Slow motion")
@@ -60,6 +60,20 @@ test "it plays in real time or at a quarter of it, pauses, and repeats" {
   expect advance(tab, 1s) == 0.0
   tab.press("p")
   expect advance(tab, 2500ms) < 0.0
+}
+
+test "she can drag, type and undo while it plays" {
+  tab = open_playing_page()
+  wait(400ms)
+  pull(tab, "Point 2", 0.3, 0.6)
+  expect advance(tab, 100ms) > 0.0
+  tab.pointer_up()
+  for key in ["enter", "2", "5", "enter"] { tab.press(key) }
+
+  expect (tab.value("Time"), tab.value("Progress")) == ("25", "60")
+  for _ in 0..2 { tab.click("Undo") }
+
+  expect drawn_curve(tab) == panel_path and advance(tab, 100ms) > 0.0
 }
 
 test "it starts paused for someone who has asked for less motion" {

@@ -1,11 +1,11 @@
-import test_tabs { BrowserTab, css, open_blank_tab, open_tab }
+import test_tabs { BrowserTab, css, open_blank_tab }
 import ./driving { curve_measures, enter, open_page, path, place }
 
 with test_tabs
 
 // These figures were worked out separately, from a million samples of each segment.
 test "the panel's measures are listed, and marked on the graph" {
-  tab = open_tab("/")
+  tab = open_page()
   expect curve_measures(tab) == ["18%", "at 320 ms", "619 ms", "to ±2%", "684 %/s", "at 121 ms"]
   expect path(tab, ".overshoot") == "M400,-1180 L400,-1000" and tab.is_visible("18% over")
   expect (place(tab, ".overshoot-mark").0, place(tab, ".settling-mark").0) == (40.0, 77.393)
@@ -13,7 +13,7 @@ test "the panel's measures are listed, and marked on the graph" {
 }
 
 test "a shorter duration shortens the times, and raises the speeds and the jolts" {
-  tab = open_tab("/")
+  tab = open_page()
   tab.click("Steady")
   enter(tab, "Duration", "200")
   enter(tab, "Settled within", "5")
@@ -24,14 +24,14 @@ test "a shorter duration shortens the times, and raises the speeds and the jolts
 }
 
 test "a setting that's out of range becomes the nearest that's allowed" {
-  tab = open_tab("/")
+  tab = open_page()
   enter(tab, "Duration", "0")
   enter(tab, "Settled within", "500")
   expect (tab.value("Duration"), tab.value("Settled within")) == ("50", "20")
 }
 
 test "the top speed counts a move backward" {
-  tab = open_tab("/")
+  tab = open_page()
   tab.click("Point 3")
   enter(tab, "Speed before", "-2000")
   expect curve_measures(tab)[4..] == ["2000 %/s", "at 544 ms"]

@@ -1,12 +1,14 @@
 import json
-import test_tabs { BrowserTab, css, open_blank_tab, open_tab }
-import ./driving { drawn_curve, ease_path, enter, open_curve, panel_path, point_at, pull }
+import test_tabs { BrowserTab, css, open_blank_tab }
+import ./driving {
+  drawn_curve, ease_path, enter, open_curve, open_page, panel_path, point_at, pull,
+}
 import ./samples { sharp, tall }
 
 with test_tabs
 
 test "the design outlasts a reload" {
-  tab = open_tab("/")
+  tab = open_page()
   tab.click("Ease")
   enter(tab, "Duration", "450")
   tab.reload()
@@ -15,9 +17,9 @@ test "the design outlasts a reload" {
 
 // No test can kill a browser, so this starts another with only the area that outlasts a crash.
 test "the design outlasts a crash of the browser" {
-  tab = open_tab("/")
+  tab = open_page()
   tab.click("Ease")
-  restarted = open_tab("/", browser: "restarted")
+  restarted = open_page(browser: "restarted")
   for key in tab.stored_keys(:unsent) { restarted.store(:unsent, key, tab.stored(:unsent, key)) }
 
   restarted.reload()
@@ -35,7 +37,7 @@ test "a design that an earlier version of the page saved is carried on" {
 }
 
 test "two tabs share one design, and neither can undo over the other's work" {
-  (first, second) = (open_tab("/"), open_tab("/"))
+  (first, second) = (open_page(), open_page())
   first.click("Ease")
   enter(second, "Duration", "450")
   expect drawn_curve(second) == ease_path and first.value("Duration") == "450"
@@ -43,7 +45,7 @@ test "two tabs share one design, and neither can undo over the other's work" {
 }
 
 test "another tab's change ends a drag" {
-  tab = open_tab("/")
+  tab = open_page()
   tab.click("Ease")
   ease = tab.stored(:unsent, "design")
   tab.click("Panel")
@@ -57,7 +59,7 @@ test "another tab's change ends a drag" {
 const afresh = "Your saved design couldn't be read, so the page has started afresh."
 
 test "a saved curve that would run backward isn't loaded, and the page says so" {
-  tab = open_tab("/")
+  tab = open_page()
   expect not tab.is_visible(afresh)
   enter(tab, "Time", "41")
   text = tab.stored(:unsent, "design") else panic("it was saved")
@@ -70,7 +72,7 @@ test "whatever is saved, the page opens the latest design or says that it has st
   ease = json.encode(Design { curve: Preset.ease.curve() })
   texts: List<Text?> = [none, ease, ease.first_bytes(40)]
   (latest, earlier) = (each(texts), each(texts))
-  tab = open_tab("/")
+  tab = open_page()
   tab.store(:unsent, "design", latest)
   tab.store(:local, "design", earlier)
   tab.reload()
@@ -84,7 +86,7 @@ test "whatever is saved, the page opens the latest design or says that it has st
 }
 
 test "editing goes on when nothing can be saved" {
-  tab = open_tab("/")
+  tab = open_page()
   tab.store(:unsent, "design", each(none, some("damaged")))
   tab.set_storage_full(true)
   tab.click("Ease")
