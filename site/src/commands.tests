@@ -1,5 +1,5 @@
-import test_tabs { BrowserTab, css }
-import ./driving { drawn_curve, ease_path, enter, open_page, panel_path, point_at, pull }
+import test_tabs { css }
+import ./driving { drawn_curve, ease_path, open_page, panel_path, point_at, pull }
 
 with test_tabs
 
@@ -80,38 +80,6 @@ test "the keyboard can add a point at a chosen time, as a double click can" {
     expect tab.count(css(".point")) == 5 and tab.value("Time") == (time * 100.0).to_fixed(0)
     tab.click("Undo")
   }
-}
-
-fn shown_place(tab: BrowserTab) -> (Text, Text) { (tab.value("Time"), tab.value("Progress")) }
-
-test "after A on a point, the arrow keys and Enter act on the new point" {
-  tab = open_page()
-  tab.click("Point 3")
-  tab.press("a")
-  expect shown_place(tab) == ("20", "74.3")
-  tab.press("shift+up")
-  expect shown_place(tab) == ("20", "79.3") and drawn_curve(tab).contains(" 400,-1180 C")
-  tab.press("enter")
-  expect tab.is_focused("Time")
-  enter(tab, "Time", "25")
-  expect shown_place(tab) == ("25", "79.3") and drawn_curve(tab).contains(" 400,-1180 C")
-}
-
-test "after I on a point, the arrow keys move the new point" {
-  tab = open_page()
-  tab.type("Playhead", "0.85")
-  tab.click("Point 2")
-  tab.press("i")
-  expect shown_place(tab) == ("85", "99.4")
-  tab.press("up")
-  expect shown_place(tab) == ("85", "99.9") and drawn_curve(tab).contains(" 400,-1180 C")
-}
-
-test "Enter twice on Add a point adds two" {
-  tab = open_page()
-  tab.press_in("Add a point", "enter")
-  tab.press("enter")
-  expect tab.count(css(".point")) == 6
 }
 
 test "the help opens and closes" {

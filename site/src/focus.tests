@@ -1,6 +1,6 @@
 import random
 import test_tabs { BrowserTab, css, role }
-import ./driving { drawn_curve, nth_knob, open_page, point_at }
+import ./driving { drawn_curve, enter, nth_knob, open_page, point_at }
 
 with test_tabs
 
@@ -80,6 +80,38 @@ test "whatever she has done, the arrow keys and Enter keep to the selected point
 test "they keep to it after any key that's pressed while a point is held" {
   set_time_limit(120s)
   expect_keys_keep_to_selection([:press_while_holding(3, each(Key.all))])
+}
+
+fn shown_place(tab: BrowserTab) -> (Text, Text) { (tab.value("Time"), tab.value("Progress")) }
+
+test "after A on a point, the arrow keys and Enter act on the new point" {
+  tab = open_page()
+  tab.click("Point 3")
+  tab.press("a")
+  expect shown_place(tab) == ("20", "74.3")
+  tab.press("shift+up")
+  expect shown_place(tab) == ("20", "79.3") and drawn_curve(tab).contains(" 400,-1180 C")
+  tab.press("enter")
+  expect tab.is_focused("Time")
+  enter(tab, "Time", "25")
+  expect shown_place(tab) == ("25", "79.3") and drawn_curve(tab).contains(" 400,-1180 C")
+}
+
+test "after I on a point, the arrow keys move the new point" {
+  tab = open_page()
+  tab.type("Playhead", "0.85")
+  tab.click("Point 2")
+  tab.press("i")
+  expect shown_place(tab) == ("85", "99.4")
+  tab.press("up")
+  expect shown_place(tab) == ("85", "99.9") and drawn_curve(tab).contains(" 400,-1180 C")
+}
+
+test "Enter twice on Add a point adds two" {
+  tab = open_page()
+  tab.press_in("Add a point", "enter")
+  tab.press("enter")
+  expect tab.count(css(".point")) == 6
 }
 
 type Way = widest | playhead | double_click
