@@ -45,6 +45,18 @@ test "the other formats can be copied and downloaded, and have the duration" {
     == [("easing.json", "{tab.copied() else ""}\n")]
 }
 
+test "the CSS and the keyframes are saved just as they're copied, with a line break at the end" {
+  tab = open_page()
+  var copied = List<Text>()
+  for choice in ["CSS", "Keyframes"] {
+    copied.push(copy_code_as(tab, choice))
+    tab.click("Save")
+  }
+
+  expect tab.downloads().map(file => (file.name, file.text()))
+    == [("easing.css", "{copied[0]}\n"), ("keyframes.css", "{copied[1]}\n")]
+}
+
 test "a slide of the tolerance is one step to undo" {
   tab = roughest_ease()
   tab.type("Tolerance", "1")
@@ -88,6 +100,14 @@ test "an overshoot that the stops leave out isn't reported of them" {
   tab = open_curve(one_segment(333, 1000, 30, -1000))
   tab.type("Tolerance", "50")
   expect curve_measures(tab)[0] != "None" and stops_measures(tab)[0] == "None"
+}
+
+test "the slightest overshoot is reported of the curve, and not of its stops" {
+  tab = open_page()
+  for control in ["Ease", "Point 2"] { tab.click(control) }
+
+  enter(tab, "Speed before", "-5")
+  expect curve_measures(tab)[..2] == ["<0.1%", "at 792 ms"] and stops_measures(tab)[0] == "None"
 }
 
 test "the stops' two measures share the card's width, so their words don't run together" {

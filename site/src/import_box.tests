@@ -1,7 +1,7 @@
 import test_tabs { BrowserTab, css }
 import ./driving {
   copy_code_as, curve_measures, drawn_curve, ease_path, enter, import_text, jolts, open_on_phone,
-  open_page, panel_path,
+  open_page, panel_path, path,
 }
 
 with test_tabs
@@ -96,6 +96,43 @@ test "a setting that's named ease, or an easing in separate words, is refused an
   tab.click("Cancel")
   expect drawn_curve(tab) == panel_path and tab.stored(:unsent, "design") is none
   expect tab.is_disabled("Undo") and tab.is_disabled("Redo")
+}
+
+test "a refusal gives the limit that the easing is beyond" {
+  tab = open_page()
+  tab.click("Import")
+  too_many = List.filled_by(501, i => "{F64(i) / 500.0}").join(", ")
+  for (text, reason) in [
+    ("spring(1, 1000, 3)", "That spring turns too often for a curve of 24 points."),
+    (
+      "spring(1, 1, 0.5)",
+      "That spring takes 26.879 seconds to settle, and Duration has to be from 50 ms to 10 seconds.",
+    ),
+    ("linear({too_many})", "linear(…) can have at most 500 stops."),
+    ("linear(0, 1 30%)", "That easing ends at 333.33%, and a curve has to end at 100%."),
+  ] {
+    expect_refusals(tab, [(text, reason)])
+    expect reasons(tab) == [reason]
+  }
+}
+
+test "in a choice with no spaces, the first easing passes for a setting's name" {
+  tab = open_page()
+  import_text(tab, `open?"ease-out":"ease-in"`)
+  expect path(tab, ".original") == "M0,0 C420,0 1000,-1000 1000,-1000"
+  expect jolts(tab) == ["Finish jumps by 216 %/s"]
+}
+
+test "Cancel keeps her text for next time, and an import clears it" {
+  tab = open_page()
+  tab.click("Import")
+  tab.type("Easing", "ease-out")
+  for control in ["Cancel", "Import"] { tab.click(control) }
+
+  expect tab.value("Easing") == "ease-out"
+  for control in ["Import it", "Import"] { tab.click(control) }
+
+  expect tab.value("Easing") == ""
 }
 
 test "the value of a setting that's named ease is imported" {

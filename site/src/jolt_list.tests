@@ -33,6 +33,35 @@ test "smoothing a jolt clears it everywhere" {
   expect tab.count(css(".jolt, .jolt-ring, .jump, .jump-size")) == 0
 }
 
+// This is README.md's example.
+test "with its jolt smoothed, Panel has these measures and this CSS" {
+  tab = open_page()
+  tab.click("Smooth Point 3")
+  expect jolts(tab).is_empty() and curve_measures(tab)[..3] == ["18%", "at 320 ms", "693 ms"]
+  expect tab.texts(css(".summary strong")) == ["14 stops"]
+  expect copy_code(tab) == """
+    :root \{
+      --duration: 800ms;
+      --easing: linear(
+        0 0%,
+        0.038 4.2%,
+        0.154 8.3%,
+        0.394 13.4%,
+        0.795 21.1%,
+        0.991 26.3%,
+        1.116 31.7%,
+        1.176 37.8%,
+        1.18 40%,
+        1.135 48.1%,
+        0.955 65%,
+        0.938 73.7%,
+        1 98%,
+        1 100%
+      );
+    }
+    """
+}
+
 test "smoothing the start of ease-out really eases it in, and is one step to undo" {
   tab = open_page()
   import_text(tab, "ease-out")

@@ -155,3 +155,21 @@ test "a design or a link from before opens with no original and no warning" {
     == ["600", "30", "4", "25"]
   expect drawn_curve(tab) == ease_path and parts(tab) == 0 and not tab.is_visible("Dismiss")
 }
+
+// Each is just as the page writes it, so that what has been saved and sent goes on working.
+test "a design or a link opens with its original, and is saved as it was written" {
+  set_time_limit(120s)
+  (written, line) = each(
+    (`"bezier":{"x1":0,"y1":0,"x2":0.58,"y2":1}`, "M0,0 C0,0 580,-1000 1000,-1000"),
+    (`"lines":[[0,0],[0.3,0.9],[1,1]]`, " 300,-900 "),
+    (`"spring":{"mass":1,"stiffness":100,"damping":10}`, " 1000,-1000.98"),
+  )
+  text = earlier_design.replace("25}", "25,\"round_figures\":false,\"original\":\{{written}}}")
+  (saver, receiver) = (open_page(), open_page(address: link_to(text), browser: "receiver"))
+  saver.store(:unsent, "design", text)
+  saver.reload()
+  for tab in [saver, receiver] {
+    expect drawn_curve(tab) == ease_path and path(tab, ".original").contains(line)
+    expect tab.stored(:unsent, "design") == text
+  }
+}

@@ -39,6 +39,14 @@ test "a link asks before it replaces someone's work" {
   expect tab.value("Duration") == "999"
 }
 
+test "a link to the design that's already open asks nothing" {
+  tab = open_page()
+  enter(tab, "Duration", "300")
+  tab.visit(copied_link(tab))
+  expect not tab.is_visible("Open it") and tab.value("Duration") == "300"
+  expect not tab.address().contains("design=")
+}
+
 test "a link that's been cut short says so" {
   tab = open_page(address: link_to_quick_ease().first_bytes(60))
   expect tab.is_visible(refusal)

@@ -126,3 +126,13 @@ test "a point that would change the shape is refused, and leaves Undo and Redo a
   expect tab.is_visible("A point there would change the curve's shape.")
   expect drawn_curve(tab) == before and tab.is_disabled("Undo") and not tab.is_disabled("Redo")
 }
+
+test "a point is refused at half a percent from another, and added at a whole percent" {
+  tab = open_page()
+  add_at(tab, 0.405)
+  expect tab.is_visible("That's too close in time to another point.")
+  expect tab.count(css(".point")) == 4 and tab.is_disabled("Undo")
+  add_at(tab, 0.41)
+  expect tab.count(css(".point")) == 5
+  expect (tab.value("Time"), tab.value("Progress")) == ("41", "117.9")
+}
