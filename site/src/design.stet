@@ -1,7 +1,8 @@
 import json { Json }
 import ./curve { Curve }
+import ./duration { Milliseconds }
 import ./easing { Easing }
-import ./joins { JoltLimit, Milliseconds }
+import ./joins { JoltLimit }
 import ./presets { Preset }
 import ./stops { Tolerance }
 

@@ -1,5 +1,5 @@
 import browser
-import ./joins
+import ./duration { nearest_duration }
 import ./number_field { NumberField }
 import ./tokens
 import ./workshop
@@ -20,5 +20,5 @@ pub view DurationField() {
 // reads alike.
 fn drop_unit(event: Event) {
   field = event.target?.as<HTMLInputElement>() else return
-  field.value = "{joins.nearest_duration(tokens.lone_time(field.value) else return)}"
+  field.value = "{nearest_duration(tokens.lone_time(field.value) else return)}"
 }

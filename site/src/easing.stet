@@ -2,7 +2,7 @@
 import json { Json }
 import ./cubic { Cubic }
 import ./curve { max_points }
-import ./joins { max_duration, min_duration }
+import ./duration { max_duration, min_duration }
 import ./motion { Motion, Segment }
 import ./spot { Spot }
 import ./spring { Spring }

@@ -8,6 +8,7 @@ import ./formats { Format }
 import ./measure { Measures, Overshoot, Settling }
 import ./motion { Motion }
 import ./spot { from_thousandths }
+import ./stops { max_tolerance, min_tolerance }
 import ./workshop
 
 pub var shows_stops = true
@@ -77,8 +78,8 @@ view ToleranceSlider() {
       type="range"
       aria-label="Tolerance"
       aria-valuetext={@shown}
-      min="1"
-      max="50"
+      min={min_tolerance}
+      max={max_tolerance}
       value={@tolerance}
       on.input={workshop.set_tolerance(value)}
     />

@@ -57,6 +57,14 @@ test "the CSS and the keyframes are saved just as they're copied, with a line br
     == [("easing.css", "{copied[0]}\n"), ("keyframes.css", "{copied[1]}\n")]
 }
 
+test "the slider runs from the finest tolerance to the roughest" {
+  tab = open_page()
+  for (key, shown) in [("home", "0.1%"), ("end", "5%")] {
+    tab.press_in("Tolerance", key)
+    expect tab.texts(css(".tolerance strong")) == [shown]
+  }
+}
+
 test "a slide of the tolerance is one step to undo" {
   tab = roughest_ease()
   tab.type("Tolerance", "1")

@@ -1,6 +1,6 @@
 // Writes stops as code. Each format has enough decimal places to give a stop exactly.
+import ./duration { Milliseconds }
 import ./figures { percent, short }
-import ./joins { Milliseconds }
 import ./spot { Spot }
 import ./stops { Stops }
 

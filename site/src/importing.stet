@@ -1,9 +1,9 @@
 // Turns pasted text into a design. The search only proposes a curve, and it's measured here.
 import ./curve { Curve }
 import ./design { Design }
+import ./duration { Milliseconds, nearest_duration }
 import ./easing { Corners, Easing }
 import ./fit { max_gap }
-import ./joins { Milliseconds, nearest_duration }
 import ./knot { Style }
 import ./motion { Motion, rounding_allowance }
 import ./parsing

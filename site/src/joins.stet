@@ -2,16 +2,9 @@
 //
 // Every point is a join. That includes the start and the finish, which join the motion to rest.
 import ./curve { Curve, Point, Slope, Time }
+import ./duration { Milliseconds }
 
-pub const min_duration = 50
-pub const max_duration = 10_000
 pub const max_limit = 10_000
-
-pub type Milliseconds = Int where min_duration <= it <= max_duration
-
-pub fn nearest_duration(milliseconds: F64) -> Milliseconds {
-  milliseconds.round().to_int_clamped(min_duration, max_duration)
-}
 
 // Speeds are in percent of the way per second, so a shorter animation has harder jolts.
 pub type JoltLimit = Int where 0 <= it <= max_limit

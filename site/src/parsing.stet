@@ -1,6 +1,6 @@
 // Finds the one easing in some text.
+import ./duration { max_duration, min_duration }
 import ./easing { Bezier, Corners, Easing, Fraction, Height, ShortSpring, max_stops }
-import ./joins { max_duration, min_duration }
 import ./refusal { Refusal }
 import ./spot { Spot }
 import ./spring { Positive, Spring }

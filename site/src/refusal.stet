@@ -1,4 +1,7 @@
 // Why an import was refused.
+import ./curve { max_points }
+import ./duration { max_duration, min_duration }
+import ./easing { max_stops }
 import ./figures { percent, short }
 
 pub type Refusal =
@@ -31,14 +34,15 @@ pub fn Refusal.message(self) -> Text {
     :bad_stops => "That isn't valid: linear(…) takes two stops or more, each a number with up to two percentages."
     :bad_spring =>
       "That isn't valid: spring(mass, stiffness, damping) takes three positive numbers."
-    :too_many_stops => "linear(…) can have at most 500 stops."
+    :too_many_stops => "linear(…) can have at most {max_stops} stops."
     :starts_at(progress) =>
       "That easing starts at {percent(progress, places: 2)}, and a curve has to start at 0%."
     :ends_at(progress) =>
       "That easing ends at {percent(progress, places: 2)}, and a curve has to end at 100%."
     :jumps_at(time) => "That easing jumps at {percent(time)}, and a curve can't jump."
-    :spring_takes(milliseconds) => "That spring takes {length(milliseconds)} to settle, and Duration has to be from 50 ms to 10 seconds."
-    :too_many_turns => "That spring turns too often for a curve of 24 points."
+    :spring_takes(milliseconds) => "That spring takes {length(milliseconds)} to settle, and "
+      + "Duration has to be from {length(F64(min_duration))} to {length(F64(max_duration))}."
+    :too_many_turns => "That spring turns too often for a curve of {max_points} points."
     :no_curve =>
       "No curve was found within 1% of that easing. It may be too steep, too tall or too busy."
   }

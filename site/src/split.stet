@@ -7,7 +7,7 @@ import ./spot { from_thousandths, to_thousandths }
 const max_change = 0.005
 
 pub table Refusal | message: Str {
-  full            | "A curve can have at most 24 points."
+  full            | "A curve can have at most {max_points} points."
   crowded         | "That's too close in time to another point."
   reshapes        | "A point there would change the curve's shape."
 }

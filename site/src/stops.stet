@@ -9,8 +9,11 @@ import ./spot { Spot, from_thousandths }
 pub const full_time = 1_000_000
 pub const full_progress = 10_000
 
+pub const min_tolerance = 1
+pub const max_tolerance = 50
+
 // How far a line may stray from the curve, in thousandths of the way.
-pub type Tolerance = Int where 1 <= it <= 50
+pub type Tolerance = Int where min_tolerance <= it <= max_tolerance
 
 pub data Stop { time: Int, progress: Int }
 

@@ -6,6 +6,7 @@ import widgets/toasts
 import ./curve { Curve }
 import ./design { Design, max_band }
 import ./drag { Drag, Pointer }
+import ./duration { nearest_duration }
 import ./focus
 import ./grip { Grip }
 import ./importing
@@ -105,7 +106,7 @@ pub fn set_jolt_limit(speed: F64) {
 }
 
 pub fn set_duration(milliseconds: F64) {
-  change(Design { ..@design, duration: joins.nearest_duration(milliseconds) })
+  change(Design { ..@design, duration: nearest_duration(milliseconds) })
 }
 
 pub fn set_band(percent: F64) {
