@@ -163,7 +163,7 @@ It's all in site/src.
 | Rules | curve, joins, stops, design and importing |
 | Proofs that aren't built | forward, played and join_speeds |
 | Geometry | cubic, spot, motion, grip, drag, split and presets |
-| Reading an easing | tokens, parsing, refusal, easing and spring |
+| Reading an easing | tokens, parsing, import_refusal, easing and spring |
 | Searching for its curve | fit, knot and polish |
 | Searching for round stops | rounding |
 | Text and layout | formats, figures, paths and scale |

@@ -1,12 +1,12 @@
 // The box that an easing is pasted into. Closing it keeps the text, in case that was a slip.
 import widgets/dialog
-import ./refusal { Refusal }
+import ./import_refusal { ImportRefusal }
 import ./workshop
 
 var is_open = false
 var text = ""
 var smooths = true
-var refusal: Refusal? = none
+var refusal: ImportRefusal? = none
 
 pub fn open() { @is_open = true }
 

@@ -4,13 +4,13 @@ import ./design { Design }
 import ./duration { Milliseconds, nearest_duration }
 import ./easing { Corners, Easing }
 import ./fit { max_gap }
+import ./import_refusal { ImportRefusal }
 import ./knot { Style }
 import ./motion { Motion, rounding_allowance }
 import ./parsing
-import ./refusal { Refusal }
 import ./tokens { Token }
 
-// Fails with a Refusal.
+// Fails with an ImportRefusal.
 pub fn apply(edit design: Design, text: Str, style: Style) {
   spec was = old design
   claim if fails { identical(design, was) }
@@ -39,13 +39,13 @@ fn curve_for(easing: Easing, style: Style) -> Curve {
   claim if succeeds { Motion(result).follows(easing.motion(), 0.01) }
 
   if easing is :lines(corners) and plain_obstacle(corners) is some(refusal) { fail refusal }
-  curve = fit.propose(easing, style) else fail Refusal.no_curve
-  if not Motion(curve).follows(easing.motion(), max_gap) { fail Refusal.no_curve }
+  curve = fit.propose(easing, style) else fail ImportRefusal.no_curve
+  if not Motion(curve).follows(easing.motion(), max_gap) { fail ImportRefusal.no_curve }
   curve
 }
 
 // No search could get past these, and she'd rather be told just what's wrong.
-fn plain_obstacle(corners: Corners) -> Refusal? {
+fn plain_obstacle(corners: Corners) -> ImportRefusal? {
   limit = max_gap + rounding_allowance
   (first, last) = (corners[0].1, corners[corners.size - 1].1)
   if first.abs() > limit { return :starts_at(first) }

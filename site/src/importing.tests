@@ -114,7 +114,7 @@ test "a wait and then a jump is refused, and a wait and then a climb is kept" {
     ("0 30%, 0 30%, 0.5 30%, 1", 0.3),
     ("0 40%, 0 20%, 0.5 30%, 1", 0.4),
   )
-  expect imported("linear({list})", style: each(Style.all)) fails Refusal.jumps_at(at)
+  expect imported("linear({list})", style: each(Style.all)) fails ImportRefusal.jumps_at(at)
     and at == time
   expect code(imported("linear(0 50% 50%, 1)", style: :straight))
     .contains("linear( 0 0%, 0 50%, 1 100% )")

@@ -1,28 +1,28 @@
 // Finds the one easing in some text.
 import ./duration { max_duration, min_duration }
 import ./easing { Bezier, Corners, Easing, Fraction, Height, ShortSpring, max_stops }
-import ./refusal { Refusal }
+import ./import_refusal { ImportRefusal }
 import ./spot { Spot }
 import ./spring { Positive, Spring }
 import ./tokens { Token }
 
-// Fails with a Refusal.
+// Fails with an ImportRefusal.
 pub fn easing_in(text: [Token]) -> Easing {
   starts = List.filled_by(text.size, at => at).filter(at => begins_easing(text[at..]))
-  if starts.any(at => begins_separate_words(text[at..])) { fail Refusal.separate_words }
-  at = starts.first() else fail Refusal.no_easing
-  if starts.size > 1 { fail Refusal.several }
+  if starts.any(at => begins_separate_words(text[at..])) { fail ImportRefusal.separate_words }
+  at = starts.first() else fail ImportRefusal.no_easing
+  if starts.size > 1 { fail ImportRefusal.several }
   rest = text[at + 1..]
   match text[at] {
-    :call("cubic-bezier") => :bezier(bezier(rest) else fail Refusal.bad_bezier)
-    :call("linear") => :lines(corners(stops(rest)) else fail Refusal.no_curve)
-    :call("spring") => :spring(short_enough(spring(rest) else fail Refusal.bad_spring))
+    :call("cubic-bezier") => :bezier(bezier(rest) else fail ImportRefusal.bad_bezier)
+    :call("linear") => :lines(corners(stops(rest)) else fail ImportRefusal.no_curve)
+    :call("spring") => :spring(short_enough(spring(rest) else fail ImportRefusal.bad_spring))
     // With a space before its bracket, a list of stops would pass for the keyword.
-    :name("linear") if rest.first() == :mark('(') => fail Refusal.bad_stops
+    :name("linear") if rest.first() == :mark('(') => fail ImportRefusal.bad_stops
     // There the motion is in the keyframes, and the keyword only joins them.
-    :name("linear") if text.has(:name("@keyframes")) => fail Refusal.keyframes
-    :name(name) => :bezier(keyword(name) else fail Refusal.steps)
-    else => fail Refusal.steps
+    :name("linear") if text.has(:name("@keyframes")) => fail ImportRefusal.keyframes
+    :name(name) => :bezier(keyword(name) else fail ImportRefusal.steps)
+    else => fail ImportRefusal.steps
   }
 }
 
@@ -77,8 +77,8 @@ fn bezier(rest: [Token]) -> Bezier? {
   Bezier {
     x1: try Fraction.of(x1),
     x2: try Fraction.of(x2),
-    y1: Height.of(y1) else fail Refusal.no_curve,
-    y2: Height.of(y2) else fail Refusal.no_curve,
+    y1: Height.of(y1) else fail ImportRefusal.no_curve,
+    y2: Height.of(y2) else fail ImportRefusal.no_curve,
   }
 }
 
@@ -93,20 +93,23 @@ fn spring(rest: [Token]) -> Spring? {
 
 fn short_enough(found: Spring) -> ShortSpring {
   length = found.milliseconds()
-  if not F64(min_duration) <= length <= F64(max_duration) { fail Refusal.spring_takes(length) }
-  ShortSpring.of(found) else fail Refusal.too_many_turns
+  if not F64(min_duration) <= length <= F64(max_duration) {
+    fail ImportRefusal.spring_takes(length)
+  }
+
+  ShortSpring.of(found) else fail ImportRefusal.too_many_turns
 }
 
 // Gives each stop its time, by CSS's rules. One with two percentages is two stops, one that would
 // go back in time waits, and those with none are spread evenly.
 fn stops(rest: [Token]) -> List<Spot> {
-  written = arguments(rest) else fail Refusal.bad_stops
-  if written.size < 2 { fail Refusal.bad_stops }
-  if written.size > max_stops { fail Refusal.too_many_stops }
+  written = arguments(rest) else fail ImportRefusal.bad_stops
+  if written.size < 2 { fail ImportRefusal.bad_stops }
+  if written.size > max_stops { fail ImportRefusal.too_many_stops }
   var spots = List<Spot>(), untimed = List<F64>(), latest = -F64.infinity()
   for index, argument in written {
-    (progress, percents) = stop(argument) else fail Refusal.bad_stops
-    if not percents.all(percent => percent.is_finite()) { fail Refusal.bad_stops }
+    (progress, percents) = stop(argument) else fail ImportRefusal.bad_stops
+    if not percents.all(percent => percent.is_finite()) { fail ImportRefusal.bad_stops }
     var times = percents.map(percent => percent / 100.0)
     if times.is_empty() {
       if index == 0 {

@@ -71,14 +71,16 @@ test "at a jump, the later stop is played, even at the very end" {
 
 test "text with no easing, several or steps is refused" {
   for text in ["", "opacity 200ms", "/* ease */", "--ease: 1", "ease-in-quad", "my-linear(0, 1)"] {
-    expect parsed(text) fails Refusal.no_easing
+    expect parsed(text) fails ImportRefusal.no_easing
   }
 
   for text in ["ease, ease", "linear steps(2)", "linear(0, 1) spring(1, 100, 10)"] {
-    expect parsed(text) fails Refusal.several
+    expect parsed(text) fails ImportRefusal.several
   }
 
-  for text in ["steps(4)", "step-start", "STEP-END"] { expect parsed(text) fails Refusal.steps }
+  for text in ["steps(4)", "step-start", "STEP-END"] {
+    expect parsed(text) fails ImportRefusal.steps
+  }
 }
 
 table Word    | spelling: Str {
@@ -152,7 +154,7 @@ test "ease is still itself beside any other word" {
 
 test "keyframes are refused, but only if their one easing is the keyword linear" {
   for text in ["linear;@KEYFRAMES a\{}", "@keyframes/**/a \{} .a \{ animation: a 1s Linear }"] {
-    expect parsed(text) fails Refusal.keyframes
+    expect parsed(text) fails ImportRefusal.keyframes
   }
 
   for text in ["/* @keyframes */ linear", "linear // @keyframes", "@keyframes-2 keyframes linear"] {
@@ -163,42 +165,42 @@ test "keyframes are refused, but only if their one easing is the keyword linear"
     expect parsed("{easing} @keyframes a \{}") == parsed(easing)
   }
 
-  expect parsed("@keyframes a \{}") fails Refusal.no_easing
-  expect parsed("linear, ease @keyframes a \{}") fails Refusal.several
+  expect parsed("@keyframes a \{}") fails ImportRefusal.no_easing
+  expect parsed("linear, ease @keyframes a \{}") fails ImportRefusal.several
 }
 
 test "an invalid easing is refused" {
   for rest in [
     "1.2, 0, 0.5, 1)", "0, 0, -0.1, 1)", "0, 0, 1)", "0 0 1 1)", "0, 0, 1, 1", "0, 0, 1, 1%)",
   ] {
-    expect parsed("cubic-bezier({rest}") fails Refusal.bad_bezier
+    expect parsed("cubic-bezier({rest}") fails ImportRefusal.bad_bezier
   }
 
   for rest in [
     "()", "(1)", "(0, 1,)", "(0, 1", " (0, 1)", "(0, 5%, 1)", "(0, 1% 1 2%)", "(0, 1 1% 2% 3%)",
   ] {
-    expect parsed("linear{rest}") fails Refusal.bad_stops
+    expect parsed("linear{rest}") fails ImportRefusal.bad_stops
   }
 
   for rest in ["1, 100, 0", "0, 100, 10", "1, -100, 10", "1, 100", "1, 100, 10, 0", "1, 1e999, 1"] {
-    expect parsed("spring({rest})") fails Refusal.bad_spring
+    expect parsed("spring({rest})") fails ImportRefusal.bad_spring
   }
 }
 
 test "there can be 500 stops, even with two percentages each, but not 501" {
   list = List.filled_by(500, i => "0.5 {F64(2 * i + 1) / 11.0}% {F64(2 * i + 2) / 11.0}%").join(",")
   expect parsed("linear({list})") is :lines(found) and found.size == 1002
-  expect parsed("linear({list}, 1)") fails Refusal.too_many_stops
+  expect parsed("linear({list}, 1)") fails ImportRefusal.too_many_stops
 }
 
 test "a spring has to fit Duration and a curve's points" {
-  expect parsed("spring(1, 100, 1)") fails Refusal.spring_takes(_)
-  expect parsed("spring(1, 1e6, 2000)") fails Refusal.spring_takes(_)
-  expect parsed("spring(1, 1000, 3)") fails Refusal.too_many_turns
-  expect parsed("spring(1e-12, 1, 0.00709)") fails Refusal.spring_takes(_)  // 49 ms
-  expect parsed("spring(1e-12, 1, 0.0071)") is :spring(_)                   // 50 ms
-  expect parsed("spring(1e-12, 1, 1.4476)") is :spring(_)                   // 10,000 ms
-  expect parsed("spring(1e-12, 1, 1.4477)") fails Refusal.spring_takes(_)   // 10,001 ms
+  expect parsed("spring(1, 100, 1)") fails ImportRefusal.spring_takes(_)
+  expect parsed("spring(1, 1e6, 2000)") fails ImportRefusal.spring_takes(_)
+  expect parsed("spring(1, 1000, 3)") fails ImportRefusal.too_many_turns
+  expect parsed("spring(1e-12, 1, 0.00709)") fails ImportRefusal.spring_takes(_)  // 49 ms
+  expect parsed("spring(1e-12, 1, 0.0071)") is :spring(_)                         // 50 ms
+  expect parsed("spring(1e-12, 1, 1.4476)") is :spring(_)                         // 10,000 ms
+  expect parsed("spring(1e-12, 1, 1.4477)") fails ImportRefusal.spring_takes(_)   // 10,001 ms
 }
 
 test "absurd figures are refused, or give an easing that can be played and saved" {

@@ -6,10 +6,11 @@ import ./spot { from_thousandths, to_thousandths }
 // The most that adding a point may change the progress at any moment.
 const max_change = 0.005
 
-pub table Refusal | message: Str {
-  full            | "A curve can have at most {max_points} points."
-  crowded         | "That's too close in time to another point."
-  reshapes        | "A point there would change the curve's shape."
+// Why a point wasn't added.
+pub table PointRefusal | message: Str {
+  full                 | "A curve can have at most {max_points} points."
+  crowded              | "That's too close in time to another point."
+  reshapes             | "A point there would change the curve's shape."
 }
 
 // Returns the new curve, and the index of the point at that time. If one point can't keep the
@@ -28,16 +29,17 @@ pub fn at_time(curve: Curve, time: Int) -> (Curve, Int) {
     }
   }
 
-  if curve.points.size == max_points { fail Refusal.full }
-  index = curve.points.find_where(point => point.time > time - min_gap) else fail Refusal.crowded
-  if index == 0 or curve.points[index].time < time + min_gap { fail Refusal.crowded }
+  if curve.points.size == max_points { fail PointRefusal.full }
+  index =
+    curve.points.find_where(point => point.time > time - min_gap) else fail PointRefusal.crowded
+  if index == 0 or curve.points[index].time < time + min_gap { fail PointRefusal.crowded }
 
   (from, to) = (curve.points[index - 1], curve.points[index])
   var alone = cut(curve, index, [time])
   for side in Side.all { fit_reach(edit alone, index, side, curve) }
 
   if keeps_shape(curve, alone, from.time, to.time) { return (alone, index) }
-  if curve.points.size + 2 > max_points { fail Refusal.reshapes }
+  if curve.points.size + 2 > max_points { fail PointRefusal.reshapes }
   for second in second_times(from, to, time) {
     paired = cut(curve, index, [min(time, second), max(time, second)])
     if keeps_shape(curve, paired, from.time, to.time) {
@@ -45,7 +47,7 @@ pub fn at_time(curve: Curve, time: Int) -> (Curve, Int) {
     }
   }
 
-  fail Refusal.reshapes
+  fail PointRefusal.reshapes
 }
 
 // One or two smooth points have come into the segment that ends at `end`, and all else is as it

@@ -16,12 +16,12 @@ test "a new point leaves a preset's shape as it was, to a fifth of a percent" {
 test "a new point never makes or changes a jolt" (sample: Sample, time: Time) {
   shape = sample.curve()
   if shape.points.size == 24 {
-    expect at_time(shape, time) fails Refusal.full
+    expect at_time(shape, time) fails PointRefusal.full
     return
   }
 
   if shape.points.any(point => (point.time - time).abs() < 10) {
-    expect at_time(shape, time) fails Refusal.crowded
+    expect at_time(shape, time) fails PointRefusal.crowded
     return
   }
 
@@ -39,7 +39,7 @@ test "a full curve takes no more points" {
   var shape = Preset.ease.curve()
   for _ in 0..22 { shape = at_time(shape, middle_of_widest_segment(shape)).0 }
 
-  expect at_time(shape, middle_of_widest_segment(shape)) fails Refusal.full
+  expect at_time(shape, middle_of_widest_segment(shape)) fails PointRefusal.full
 }
 
 test "a point at 64% leaves a sharp curve's shape as it was" {
@@ -48,7 +48,7 @@ test "a point at 64% leaves a sharp curve's shape as it was" {
 }
 
 test "a point is refused where the curve is higher than a point can be" {
-  expect at_time(tall(), 500) fails Refusal.reshapes
+  expect at_time(tall(), 500) fails PointRefusal.reshapes
 }
 
 // Each curve's own steps are closest where it's steepest, so both are traced.
@@ -92,7 +92,7 @@ fn sharp_with(size: Int) -> Curve {
 
 test "a second point may be the 24th, but not the 25th" {
   expect at_time(sharp_with(22), 700).0.points.size == 24
-  expect at_time(sharp_with(23), 700) fails Refusal.reshapes
+  expect at_time(sharp_with(23), 700) fails PointRefusal.reshapes
   expect at_time(sharp_with(23), 605).0.points.size == 24
 }
 

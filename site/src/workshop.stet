@@ -129,7 +129,7 @@ pub fn reshape(make_change: fn(edit Curve)) {
 
 pub fn open(shared: Design) { change(shared) }
 
-// Fails with a Refusal.
+// Fails with an ImportRefusal.
 pub fn import_easing(text: Str, style: Style) {
   var next = copy @design
   importing.apply(edit next, text, style)

@@ -4,7 +4,7 @@ import ./duration { max_duration, min_duration }
 import ./easing { max_stops }
 import ./figures { percent, short }
 
-pub type Refusal =
+pub type ImportRefusal =
   | no_easing
   | several
   | separate_words
@@ -21,7 +21,7 @@ pub type Refusal =
   | too_many_turns
   | no_curve
 
-pub fn Refusal.message(self) -> Text {
+pub fn ImportRefusal.message(self) -> Text {
   match self {
     :no_easing =>
       "There's no easing in that text. Try ease-out, cubic-bezier(…), linear(…) or spring(…)."
