@@ -207,7 +207,8 @@ fn even_handles(edit knots: List<Knot>, end: Int) {
 
 fn Search.fits(self, knots: [Knot]) -> Bool {
   for i in 1..knots.size {
-    if not Motion.along(@style.segment(knots[i - 1], knots[i])).follows(@original, max_gap) {
+    if not Motion.along(@style.segment(knots[i - 1], knots[i]))
+        .is_within_or_at(@original, max_gap) {
       return false
     }
   }

@@ -10,7 +10,7 @@ import ./tokens
 fn found(text: Str, style: Style = :smooth) -> Curve? {
   easing = parsing.easing_in(tokens.of(text))
   shape = try propose(easing, style)
-  if Motion(shape).follows(easing.motion(), 0.01) { shape } else { none }
+  if Motion(shape).is_within_or_at(easing.motion(), 0.01) { shape } else { none }
 }
 
 fn fitted(text: Str, style: Style = :smooth) -> Curve {

@@ -15,7 +15,8 @@ pub fn apply(edit design: Design, text: Str, style: Style) {
   spec was = old design
   claim if fails { identical(design, was) }
   claim if succeeds {
-    design.original is some(original) and Motion(design.curve).follows(original.motion(), 0.01)
+    design.original is some(original)
+      and Motion(design.curve).is_within_or_at(original.motion(), 0.01)
   }
 
   // Her other settings stay.
@@ -36,11 +37,11 @@ pub fn apply(edit design: Design, text: Str, style: Style) {
 }
 
 fn curve_for(easing: Easing, style: Style) -> Curve {
-  claim if succeeds { Motion(result).follows(easing.motion(), 0.01) }
+  claim if succeeds { Motion(result).is_within_or_at(easing.motion(), 0.01) }
 
   if easing is :lines(corners) and plain_obstacle(corners) is some(refusal) { fail refusal }
   curve = fit.propose(easing, style) else fail ImportRefusal.no_curve
-  if not Motion(curve).follows(easing.motion(), max_gap) { fail ImportRefusal.no_curve }
+  if not Motion(curve).is_within_or_at(easing.motion(), max_gap) { fail ImportRefusal.no_curve }
   curve
 }
 

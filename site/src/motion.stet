@@ -143,10 +143,15 @@ pub fn Motion.gap_from_line(self, from: Spot, to: Spot) -> F64 {
   widest
 }
 
-// Whether two motions are within `limit` of each other at every moment from one time to another.
+// Rounding errors can put a gap that's just at a limit on either side of it, and the page needs
+// both answers. Adding a point counts it as over, in `is_surely_within`, since the curve mustn't
+// move by more and other points can be tried. An import counts it as within, in `is_within_or_at`,
+// since an easing such as `linear(0, 0.99)` is exactly 1% from any curve.
+
+// Whether two curves' motions are surely within `limit` of each other from one time to another.
 // They can differ by no more than their chords do, plus what each strays from its chord. Where that
 // doesn't settle it, each half is tried, so no difference can hide between samples.
-pub fn Motion.stays_near(self, other: Motion, limit: F64, from: F64, to: F64) -> Bool {
+pub fn Motion.is_surely_within(self, other: Motion, limit: F64, from: F64, to: F64) -> Bool {
   (start, end) = (@spot_at(from), @spot_at(to))
   (other_start, other_end) = (other.spot_at(from), other.spot_at(to))
   apart =
@@ -159,43 +164,63 @@ pub fn Motion.stays_near(self, other: Motion, limit: F64, from: F64, to: F64) ->
   // A difference that's too near the limit to tell counts as over it.
   if bend < rounding_allowance { return false }
   middle = (from + to) / 2.0
-  @stays_near(other, limit, from, middle) and @stays_near(other, limit, middle, to)
+  @is_surely_within(other, limit, from, middle) and @is_surely_within(other, limit, middle, to)
 }
 
-// Returns the most that a curve's motion differs from another at any one time, to a millionth.
-// Unlike a curve, the other may jump or stand upright.
+// Whether a curve's motion is within `limit` of another from start to finish, or over it by no more
+// than a rounding error. Unlike a curve, the other may jump or stand upright.
+pub fn Motion.is_within_or_at(self, other: Motion, limit: F64) -> Bool {
+  // A gap that's under the limit doesn't matter, so the search begins there.
+  var widest = limit, chords = Deque.of([@whole_chord()])
+  while chords.pop_front() is some(chord) {
+    gap = @gap_along(chord, other)
+    widest = max(widest, gap.at_least)
+    if widest > limit + rounding_allowance or widest.is_nan() { return false }
+    if gap.at_most > widest + rounding_allowance { @push_halves(edit chords, chord) }
+  }
+
+  true
+}
+
+// Returns the most that a curve's motion differs from another at any one time, to a millionth. The
+// other may jump or stand upright here too.
 pub fn Motion.widest_gap(self, other: Motion) -> F64 {
-  @gap_within(other, 0.0, F64.infinity(), 1e-6)
-}
-
-// Whether that gap is within a limit. A gap of exactly the limit is.
-pub fn Motion.follows(self, other: Motion, limit: F64) -> Bool {
-  most = limit + rounding_allowance
-  @gap_within(other, limit, most, rounding_allowance) <= most
-}
-
-// Finds the widest gap, though outside `least` and `most` it only finds on which side that is.
-// Over any stretch, the gap is the other's gap from this one's chord, give or take what this one
-// strays from that chord. A stretch is halved for as long as it might hide a wider gap.
-fn Motion.gap_within(self, other: Motion, least: F64, most: F64, precision: F64) -> F64 {
-  // A point's time is in thousandths, and a hair's error could put it across a jump.
-  ends = [@segments[0].spot(0.0), @segments[@segments.size - 1].spot(1.0)].map(spot => Spot {
-    ..spot,
-    time: spot.time.round_to(3),
-  })
-
-  var widest = least, stretches = Deque.of([(ends[0], ends[1])])
-  while widest <= most and stretches.pop_front() is some((from, to)) {
-    (apart, bend) = (other.gap_from_line(from, to), @gap_from_line(from, to))
-    widest = max(widest, apart - bend)
-    if apart + bend > widest + precision {
-      middle = @spot_at((from.time + to.time) / 2.0)
-      stretches.push_back((from, middle))
-      stretches.push_back((middle, to))
-    }
+  var widest = 0.0, chords = Deque.of([@whole_chord()])
+  while chords.pop_front() is some(chord) {
+    gap = @gap_along(chord, other)
+    widest = max(widest, gap.at_least)
+    if gap.at_most > widest + 1e-6 { @push_halves(edit chords, chord) }
   }
 
   widest
+}
+
+// A straight line between two spots of a motion.
+data Chord { from: Spot, to: Spot }
+
+data GapBounds { at_least: F64, at_most: F64 }
+
+// The widest gap there is the other's gap from this one's chord, give or take what this one strays
+// from that chord. So halving a chord brings the bounds closer.
+fn Motion.gap_along(self, chord: Chord, other: Motion) -> GapBounds {
+  (apart, bend) = (other.gap_from_line(chord.from, chord.to), @gap_from_line(chord.from, chord.to))
+  GapBounds { at_least: apart - bend, at_most: apart + bend }
+}
+
+fn Motion.whole_chord(self) -> Chord {
+  (from, to) = (@segments[0].spot(0.0), @segments[@segments.size - 1].spot(1.0))
+
+  // A point's time is in thousandths, and a hair's error could put it across a jump.
+  Chord {
+    from: Spot { ..from, time: from.time.round_to(3) },
+    to: Spot { ..to, time: to.time.round_to(3) },
+  }
+}
+
+fn Motion.push_halves(self, edit chords: Deque<Chord>, chord: Chord) {
+  middle = @spot_at((chord.from.time + chord.to.time) / 2.0)
+  chords.push_back(Chord { ..chord, to: middle })
+  chords.push_back(Chord { ..chord, from: middle })
 }
 
 pub fn Motion.spot_at(self, time: F64) -> Spot { Spot { time, progress: @progress_at(time) } }

@@ -175,8 +175,8 @@ test "how near two motions stay matches a slow model" (sample: Sample, seed: u32
   gaps = traced(shape, 2000).map(spot => (other.progress_at(spot.0) - spot.1).abs())
     + traced(bent, 2000).map(spot => (motion.progress_at(spot.0) - spot.1).abs())
   widest = gaps.max() else panic("there are spots")
-  expect motion.stays_near(other, widest * 1.01 + 1e-4, 0.0, 1.0)
-  expect not motion.stays_near(other, widest - 1e-7, 0.0, 1.0)
+  expect motion.is_surely_within(other, widest * 1.01 + 1e-4, 0.0, 1.0)
+  expect not motion.is_surely_within(other, widest - 1e-7, 0.0, 1.0)
 }
 
 // Each curve's own steps are closest where it's steepest, so both are traced.
@@ -186,7 +186,8 @@ test "the widest gap between any two curves matches a slow model" (one: Sample, 
     + traced(another.curve(), 1000).map(spot => (motion.progress_at(spot.0) - spot.1).abs())
   widest = gaps.max() else panic("there are spots")
   expect widest - 2e-6 <= motion.widest_gap(other) <= widest * 1.001 + 1e-5
-  expect motion.follows(other, widest * 1.001 + 1e-5) and not motion.follows(other, widest - 1e-7)
+  expect motion.is_within_or_at(other, widest * 1.001 + 1e-5)
+    and not motion.is_within_or_at(other, widest - 1e-7)
 }
 
 fn lines(pairs: [(F64, F64)]) -> Motion {
@@ -202,9 +203,10 @@ test "a gap counts both sides of a jump, and a spike however brief" {
     (time + 2e-9, time), (1.0, 1.0),
   ])
   expect steady.widest_gap(other).is_near(0.07, 1e-6)
-  expect steady.follows(other, 0.070001) and not steady.follows(other, 0.069999)
+  expect steady.is_within_or_at(other, 0.070001) and not steady.is_within_or_at(other, 0.069999)
 }
 
-test "a gap of exactly the limit is within it" {
-  expect Motion(Preset.steady.curve()).follows(lines([(0.0, 0.0), (1.0, 0.99)]), 0.01)
+test "a gap of exactly the limit is at it, and so not surely within it" {
+  (steady, short) = (Motion(Preset.steady.curve()), lines([(0.0, 0.0), (1.0, 0.99)]))
+  expect steady.is_within_or_at(short, 0.01) and not steady.is_surely_within(short, 0.01, 0.0, 1.0)
 }

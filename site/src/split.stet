@@ -20,7 +20,7 @@ pub fn at_time(curve: Curve, time: Int) -> (Curve, Int) {
   claim if succeeds {
     any end in 1..curve.points.size {
       only_divides(curve.points, result.0.points, end)
-        and Motion(curve).stays_near(
+        and Motion(curve).is_surely_within(
           Motion(result.0),
           0.005,
           F64(curve.points[end - 1].time) / 1000.0,
@@ -110,7 +110,7 @@ fn fit_reach(edit divided: Curve, index: Int, side: Side, original: Curve) {
 
 fn keeps_shape(curve: Curve, divided: Curve, from: Int, to: Int) -> Bool {
   Motion(curve)
-    .stays_near(Motion(divided), max_change, from_thousandths(from), from_thousandths(to))
+    .is_surely_within(Motion(divided), max_change, from_thousandths(from), from_thousandths(to))
 }
 
 // Puts points at these times in the segment that ends at `index`. That changes the shape wherever a
