@@ -4,7 +4,7 @@ import ./duration { Milliseconds }
 import ./easing { Easing }
 import ./joins { JoltLimit }
 import ./presets { Preset }
-import ./stops { Tolerance }
+import ./stop { Tolerance }
 
 pub const max_band = 200
 

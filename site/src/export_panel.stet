@@ -8,7 +8,7 @@ import ./formats { Format }
 import ./measure { Measures, Overshoot, Settling }
 import ./motion { Motion }
 import ./spot { from_thousandths }
-import ./stops { max_tolerance, min_tolerance }
+import ./stop { max_tolerance, min_tolerance }
 import ./workshop
 
 pub var shows_stops = true
@@ -99,12 +99,13 @@ view RoundFigures() {
     "Round figures"
   </label>
   if @is_on {
-    (on_points, others) = workshop.stops.count_not_round(workshop.curve)
+    not_round = workshop.stops.count_not_round(workshop.curve)
+    (exact, others) = (not_round.on_corner_or_still, not_round.for_tolerance)
     <div class="roundness hint">
-      if on_points + others == 0 { <p>"Every stop is round."</p> }
-      if on_points > 0 {
+      if exact + others == 0 { <p>"Every stop is round."</p> }
+      if exact > 0 {
         <p>
-          {on_points.with_noun("corner or still point stays", "corners or still points stay")}
+          {exact.with_noun("corner or still point stays", "corners or still points stay")}
           " exact, not round."
         </p>
       }

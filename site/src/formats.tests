@@ -3,7 +3,7 @@ import json
 import sha256
 import ./presets { Preset }
 import ./samples { Sample, scattered }
-import ./stops { Stop, Tolerance }
+import ./stop { Stop, Tolerance }
 
 // Reads a number exactly, in units of one of its decimal places.
 fn units(text: Str, places: Int) -> Int {

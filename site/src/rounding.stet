@@ -1,6 +1,6 @@
-// Searches for stops in round figures. It only proposes them, and `Stops.following` decides.
+// Searches for stops in round figures. It only proposes them, and stops.stet decides.
 import ./motion { Motion }
-import ./stops { Stop, Tolerance, full_progress, full_time, is_close }
+import ./stop { Stop, Tolerance, full_progress, full_time, is_close }
 
 const percent = full_time / 100
 const hundredth = full_progress / 100
@@ -125,8 +125,8 @@ fn nearest(level: F64, step: Int) -> Int {
 
 // Counts the decimal places that a round stop wouldn't have.
 pub fn extra_digits(stop: Stop) -> Int {
-  [10_000, 1000, 100, 10].count(step => stop.time % step != 0)
-    + [100, 10].count(step => stop.progress % step != 0)
+  [percent, percent / 10, percent / 100, percent / 1000].count(step => stop.time % step != 0)
+    + [hundredth, thousandth].count(step => stop.progress % step != 0)
 }
 
 fn Cost.plus(self, other: Cost) -> Cost {

@@ -2,7 +2,7 @@ import ./curve { Curve, max_slope }
 import ./presets { Preset }
 import ./samples { Sample, one_segment, scattered, sharp, traced, zigzag }
 import ./spot { Spot }
-import ./stops { Stops }
+import ./stops { NotRound, Stops }
 
 fn rounded(shape: Curve, tolerance: Tolerance) -> Stops {
   Stops.following(shape, tolerance, round_figures: true)
@@ -25,11 +25,11 @@ fn others_that_are_not_round(shape: Curve, tolerance: Tolerance) -> List<Stop> {
 fn expect_to_keep_the_rules(shape: Curve, tolerance: Tolerance) {
   found = rounded(shape, tolerance)
   expect fixed_stops(shape).all(stop => found.list.has(stop))
-  expect found.count_not_round(shape)
-    == (
-      fixed_stops(shape).count(stop => not looks_round(stop)),
-      others_that_are_not_round(shape, tolerance).size,
-    )
+  expect found.count_not_round(shape) == NotRound {
+    on_corner_or_still: fixed_stops(shape).count(stop => not looks_round(stop)),
+    for_tolerance: others_that_are_not_round(shape, tolerance).size,
+  }
+
   for (time, progress) in traced(shape, 1000) {
     expect (found.progress_at(time) - progress).abs() <= F64(tolerance) / 1000.0 + 1e-9
   }

@@ -2,20 +2,8 @@
 import ./curve { Curve, Point, whole }
 import ./motion { Motion }
 import ./rounding
-import ./spot { Spot, from_thousandths }
-
-// A stop is counted in the last decimal places that are exported, so the line that's measured
-// against the curve is exactly the one that a browser will play.
-pub const full_time = 1_000_000
-pub const full_progress = 10_000
-
-pub const min_tolerance = 1
-pub const max_tolerance = 50
-
-// How far a line may stray from the curve, in thousandths of the way.
-pub type Tolerance = Int where min_tolerance <= it <= max_tolerance
-
-pub data Stop { time: Int, progress: Int }
+import ./spot { Spot }
+import ./stop { Stop, Tolerance, full_progress, full_time, is_close }
 
 const first_stop = Stop { time: 0, progress: 0 }
 const last_stop = Stop { time: full_time, progress: full_progress }
@@ -39,13 +27,8 @@ pub fn Stops.following(curve: Curve, tolerance: Tolerance, round_figures: Bool =
 
     point = curve.points[index]
     if may_be_passed(point) { continue }
-    (from, to) = (list[list.size - 1], stop_on(point))
-    var more = stretch(motion, from, to, tolerance)
-    if round_figures {
-      more =
-        stretch(motion, from, to, tolerance, proposed: rounding.propose(motion, more, tolerance))
-    }
-
+    usual = stretch(motion, list[list.size - 1], stop_on(point), tolerance)
+    more = if round_figures { in_round_figures(motion, usual, tolerance) } else { usual }
     list.extend(more[1..])
   }
 
@@ -58,13 +41,7 @@ fn may_be_passed(point: Point) -> Bool {
 }
 
 // Returns the stops from one that has to be there to the next, including both.
-fn stretch(
-  motion: Motion,
-  from: Stop,
-  to: Stop,
-  tolerance: Tolerance,
-  proposed: [Stop] = [],
-) -> List<Stop> {
+fn stretch(motion: Motion, from: Stop, to: Stop, tolerance: Tolerance) -> List<Stop> {
   require from.time < to.time
   claim result.size >= 2 and result[0] == from and result[result.size - 1] == to
   claim every i in 1..result.size { result[i - 1].time < result[i].time }
@@ -74,7 +51,7 @@ fn stretch(
   while latest.time < to.time {
     invariant list.size >= 1 and list[0] == from and list[list.size - 1] == latest
 
-    latest = next_stop(motion, latest, to, tolerance, proposed)
+    latest = next_stop(motion, latest, to, tolerance)
 
     // The search doesn't try every time, so an earlier stop may turn out to reach this one.
     while list.size >= 2 and is_close(motion, list[list.size - 2], latest, tolerance) {
@@ -88,6 +65,32 @@ fn stretch(
   }
 
   list
+}
+
+// The search for round stops starts from a stretch's usual ones. It isn't proved, so its list only
+// takes their place once it has been seen to keep the same rules.
+fn in_round_figures(motion: Motion, usual: [Stop], tolerance: Tolerance) -> List<Stop> {
+  proposed = rounding.propose(motion, usual, tolerance)
+  has_same_ends = proposed.first() == usual.first() and proposed.last() == usual.last()
+  if has_same_ends and keeps_the_rules(motion, proposed, tolerance) { proposed } else { usual }
+}
+
+fn keeps_the_rules(motion: Motion, list: [Stop], tolerance: Tolerance) -> Bool {
+  claim if result {
+    every i in 1..list.size { list[i - 1].time < list[i].time }
+  }
+
+  claim if result {
+    stays_within(motion, list, tolerance) and needs_every_stop(motion, list, tolerance)
+  }
+
+  for i in 1..list.size {
+    if list[i - 1].time >= list[i].time { return false }
+    if not is_close(motion, list[i - 1], list[i], tolerance) { return false }
+    if i >= 2 and is_close(motion, list[i - 2], list[i], tolerance) { return false }
+  }
+
+  true
 }
 
 spec fn is_kept(point: Point, list: [Stop]) -> Bool {
@@ -136,24 +139,13 @@ spec fn is_within(motion: Motion, from: Stop, to: Stop, tolerance: Tolerance) ->
 }
 
 // Finds the farthest stop that one line can reach, up to `end`. It tries whole percents first, and
-// only adds a decimal place while that could lengthen the line by a good part. There's no search if
-// a line can reach the next stop that's proposed.
-fn next_stop(
-  motion: Motion,
-  from: Stop,
-  end: Stop,
-  tolerance: Tolerance,
-  proposed: [Stop],
-) -> Stop {
+// only adds a decimal place while that could lengthen the line by a good part.
+fn next_stop(motion: Motion, from: Stop, end: Stop, tolerance: Tolerance) -> Stop {
   require from.time < end.time
   claim from.time < result.time and (result.time < end.time or result == end)
   claim is_within(motion, from, result, tolerance)
 
   if is_close(motion, from, end, tolerance) { return end }
-  if proposed.first_where(stop => from.time < stop.time < end.time) is some(next) {
-    if is_close(motion, from, next, tolerance) { return next }
-  }
-
   var best = from, limit = end.time
   for stride in [10_000, 1000, 100, 10, 1] {
     invariant best == from
@@ -197,14 +189,6 @@ fn stop_at(motion: Motion, time: Int, tolerance: Tolerance) -> Stop {
   }
 }
 
-pub fn Stop.spot(self) -> Spot {
-  Spot { time: F64(@time) / F64(full_time), progress: F64(@progress) / F64(full_progress) }
-}
-
-pub fn is_close(motion: Motion, from: Stop, to: Stop, tolerance: Tolerance) -> Bool {
-  motion.gap_from_line(from.spot(), to.spot()) <= from_thousandths(tolerance)
-}
-
 // These are what's exported and drawn, so the rule is said again here, in the spec's own figures.
 pub fn Stops.spots(self) -> List<Spot> {
   claim result.size == @list.size
@@ -214,16 +198,19 @@ pub fn Stops.spots(self) -> List<Spot> {
   @list.map(stop => stop.spot())
 }
 
-// Counts the stops that aren't round: those on a corner or a still point, and then the others.
-pub fn Stops.count_not_round(self, curve: Curve) -> (Int, Int) {
-  claim result.0 >= 0 and result.1 >= 0
-  claim result.0 + result.1 == @list.count(stop => not is_in_round_figures(stop))
+// How many stops aren't round, for each of the two reasons.
+pub data NotRound { on_corner_or_still: Int, for_tolerance: Int }
+
+pub fn Stops.count_not_round(self, curve: Curve) -> NotRound {
+  claim result.on_corner_or_still >= 0 and result.for_tolerance >= 0
+  claim result.on_corner_or_still + result.for_tolerance
+    == @list.count(stop => not is_in_round_figures(stop))
 
   not_round = @list.filter(stop => rounding.extra_digits(stop) > 0)
   on_points = not_round.count(
     stop => curve.points.any(point => not may_be_passed(point) and stop_on(point) == stop)
   )
-  (on_points, not_round.size - on_points)
+  NotRound { on_corner_or_still: on_points, for_tolerance: not_round.size - on_points }
 }
 
 // Its time is a whole percent, and its progress is whole hundredths.

@@ -4,6 +4,7 @@ import ./figures
 import ./presets { Preset }
 import ./samples { Sample, one_segment, scattered, traced, zigzag }
 import ./split
+import ./spot { from_thousandths }
 
 // Measures the stops against the slow model, and not by the function that chose them.
 fn expect_to_follow(shape: Curve, tolerance: Tolerance, steps: Int) {
@@ -171,6 +172,19 @@ test "a stop that a later one makes needless is dropped" {
   // The search first stops at 8.5%.
   stops = Stops.following(Preset.spring.curve(), 12)
   expect stops.list.size == 16 and stops.list.all(stop => stop.time != 85_000)
+}
+
+// If one were turned down, the usual stops would stand in for it without a word.
+test "the round stops that are proposed always keep the rules" (
+  sample: Sample,
+  tolerance: Tolerance,
+) {
+  motion = Motion(sample.curve())
+  ends = sample.curve().points.filter(matters).map(stop_on)
+  for i in 1..ends.size {
+    usual = stretch(motion, ends[i - 1], ends[i], tolerance)
+    expect in_round_figures(motion, usual, tolerance) == rounding.propose(motion, usual, tolerance)
+  }
 }
 
 // Works the measures out from the stops' whole numbers.

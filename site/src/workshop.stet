@@ -17,7 +17,8 @@ import ./presets { Preset }
 import ./scale { Scale }
 import ./split
 import ./spot { from_thousandths }
-import ./stops { Stops, Tolerance }
+import ./stop { Tolerance }
+import ./stops { Stops }
 
 // A run of small changes of the same kind is one step to undo.
 type Run = nudging(Grip) | sliding
