@@ -16,19 +16,35 @@ pub type Height = F64 where -1000.0 <= it <= 1000.0
 
 pub data Bezier is Json { x1: Fraction, y1: Height, x2: Fraction, y2: Height }
 
-// Each is a time and a progress, and two at the same time make a jump. A stop can give two.
-pub type Corners = List<(Fraction, Height)> where it.size <= 2 * max_stops + 2 and spans_time(it)
+// The spots that straight lines go through. Two at the same time make a jump, and a stop can give
+// two. They're saved as pairs, which only the three functions below know about.
+pub type Lines = List<(Fraction, Height)> where it.size <= 2 * max_stops + 2 and spans_time(it)
 
-fn spans_time(corners: [(Fraction, Height)]) -> Bool {
-  times = corners.map(corner => corner.0)
+fn spans_time(pairs: [(Fraction, Height)]) -> Bool {
+  times = pairs.map(((time, _)) => time)
   times.size >= 2 and times[0] == 0.0 and times[times.size - 1] == 1.0 and times == times.sorted()
+}
+
+// Returns none if a spot is out of range. One that repeats the last is left out.
+pub fn lines_through(spots: [Spot]) -> Lines? {
+  var pairs = List<(Fraction, Height)>()
+  for spot in spots {
+    pair = (try Fraction.of(spot.time), try Height.of(spot.progress))
+    if pairs.last() != pair { pairs.push(pair) }
+  }
+
+  Lines.of(pairs)
+}
+
+pub fn spots_of(lines: Lines) -> List<Spot> {
+  lines.map(((time, progress)) => Spot { time, progress })
 }
 
 pub type ShortSpring = Spring
   where F64(min_duration) <= it.milliseconds() <= F64(max_duration)
     and it.turn_count() <= F64(max_points - 2)
 
-pub type Easing = bezier(Bezier) | lines(Corners) | spring(ShortSpring)
+pub type Easing = bezier(Bezier) | lines(Lines) | spring(ShortSpring)
 
 pub Easing is Json
 
@@ -38,9 +54,9 @@ pub fn Easing.motion(self) -> Motion {
       time: Cubic.bezier(0.0, x1, x2, 1.0),
       progress: Cubic.bezier(0.0, y1, y2, 1.0),
     })
-    :lines(corners) => {
+    :lines(lines) => {
       // The last comes twice, so that a jump at the very end is over by then.
-      spots = corners.map(((time, progress)) => Spot { time, progress })
+      spots = spots_of(lines)
       Motion.straight_through(spots + spots[spots.size - 1..])
     }
     :spring(spring) => spring.motion()

@@ -1,6 +1,6 @@
 // Searches for a curve of few points that follows an easing.
 import ./curve { Curve, max_points, max_slope, min_gap, whole }
-import ./easing { Bezier, Easing }
+import ./easing { Bezier, Easing, spots_of }
 import ./knot { Knot, Style, are_spaced }
 import ./motion { Motion }
 import ./polish { Figure, polished }
@@ -25,8 +25,8 @@ pub fn propose(easing: Easing, style: Style) -> Curve? {
       stills = [start] + spring.turns().map(turn => Knot.near(turn)) + [finish]
       Style.smooth.curve(Search(easing, :smooth, pinned: stills).through(stills))
     }
-    :lines(corners) => {
-      spots = corners.map(((time, progress)) => Spot { time, progress })
+    :lines(lines) => {
+      spots = spots_of(lines)
       search = Search(easing, style)
       first_choice = if style == :smooth { on_turns(easing, spots) } else { knots_on(spots) }
       if first_choice is some(knots) and search.fits(knots) and style.curve(knots) is some(curve) {

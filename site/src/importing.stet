@@ -2,12 +2,13 @@
 import ./curve { Curve }
 import ./design { Design }
 import ./duration { Milliseconds, nearest_duration }
-import ./easing { Corners, Easing }
+import ./easing { Easing, spots_of }
 import ./fit { max_gap }
 import ./import_refusal { ImportRefusal }
 import ./knot { Style }
 import ./motion { Motion, rounding_allowance }
 import ./parsing
+import ./spot { Spot }
 import ./tokens { Token }
 
 // Fails with an ImportRefusal.
@@ -39,21 +40,22 @@ pub fn apply(edit design: Design, text: Str, style: Style) {
 fn curve_for(easing: Easing, style: Style) -> Curve {
   claim if succeeds { Motion(result).is_within_or_at(easing.motion(), 0.01) }
 
-  if easing is :lines(corners) and plain_obstacle(corners) is some(refusal) { fail refusal }
+  if easing is :lines(lines) and plain_obstacle(spots_of(lines)) is some(refusal) { fail refusal }
   curve = fit.propose(easing, style) else fail ImportRefusal.no_curve
   if not Motion(curve).is_within_or_at(easing.motion(), max_gap) { fail ImportRefusal.no_curve }
   curve
 }
 
 // No search could get past these, and she'd rather be told just what's wrong.
-fn plain_obstacle(corners: Corners) -> ImportRefusal? {
+fn plain_obstacle(spots: [Spot]) -> ImportRefusal? {
   limit = max_gap + rounding_allowance
-  (first, last) = (corners[0].1, corners[corners.size - 1].1)
+  (first, last) = (spots[0].progress, spots[spots.size - 1].progress)
   if first.abs() > limit { return :starts_at(first) }
   if (last - 1.0).abs() > limit { return :ends_at(last) }
-  for i in 1..corners.size {
-    ((earlier, from), (time, to)) = (corners[i - 1], corners[i])
-    if time == earlier and (to - from).abs() > 2.0 * limit { return :jumps_at(time) }
+  for i in 1..spots.size {
+    (from, to) = (spots[i - 1], spots[i])
+    is_jump = from.time == to.time and (to.progress - from.progress).abs() > 2.0 * limit
+    if is_jump { return :jumps_at(to.time) }
   }
 
   none

@@ -1,8 +1,8 @@
 // Finds the one easing in some text.
 import ./duration { max_duration, min_duration }
-import ./easing { Bezier, Corners, Easing, Fraction, Height, ShortSpring, max_stops }
+import ./easing { Bezier, Easing, Fraction, Height, ShortSpring, lines_through, max_stops }
 import ./import_refusal { ImportRefusal }
-import ./spot { Spot }
+import ./list_timing { WrittenStop, as_played }
 import ./spring { Positive, Spring }
 import ./tokens { Token }
 
@@ -15,7 +15,8 @@ pub fn easing_in(text: [Token]) -> Easing {
   rest = text[at + 1..]
   match text[at] {
     :call("cubic-bezier") => :bezier(bezier(rest) else fail ImportRefusal.bad_bezier)
-    :call("linear") => :lines(corners(stops(rest)) else fail ImportRefusal.no_curve)
+    :call("linear") =>
+      :lines(lines_through(as_played(stops(rest))) else fail ImportRefusal.no_curve)
     :call("spring") => :spring(short_enough(spring(rest) else fail ImportRefusal.bad_spring))
     // With a space before its bracket, a list of stops would pass for the keyword.
     :name("linear") if rest.first() == :mark('(') => fail ImportRefusal.bad_stops
@@ -100,82 +101,24 @@ fn short_enough(found: Spring) -> ShortSpring {
   ShortSpring.of(found) else fail ImportRefusal.too_many_turns
 }
 
-// Gives each stop its time, by CSS's rules. One with two percentages is two stops, one that would
-// go back in time waits, and those with none are spread evenly.
-fn stops(rest: [Token]) -> List<Spot> {
-  written = arguments(rest) else fail ImportRefusal.bad_stops
-  if written.size < 2 { fail ImportRefusal.bad_stops }
-  if written.size > max_stops { fail ImportRefusal.too_many_stops }
-  var spots = List<Spot>(), untimed = List<F64>(), latest = -F64.infinity()
-  for index, argument in written {
-    (progress, percents) = stop(argument) else fail ImportRefusal.bad_stops
-    if not percents.all(percent => percent.is_finite()) { fail ImportRefusal.bad_stops }
-    var times = percents.map(percent => percent / 100.0)
-    if times.is_empty() {
-      if index == 0 {
-        times = [0.0]
-      } else if index == written.size - 1 {
-        times = [1.0]
-      } else {
-        untimed.push(progress)
-      }
-    }
-
-    for wanted in times {
-      time = max(wanted, latest)
-      for i, height in untimed {
-        share = F64(i + 1) / F64(untimed.size + 1)
-        spots.push(Spot { time: latest + (time - latest) * share, progress: height })
-      }
-
-      untimed.clear()
-      spots.push(Spot { time, progress })
-      latest = time
-    }
-  }
-
-  spots
+fn stops(rest: [Token]) -> List<WrittenStop> {
+  listed = arguments(rest) else fail ImportRefusal.bad_stops
+  if listed.size < 2 { fail ImportRefusal.bad_stops }
+  if listed.size > max_stops { fail ImportRefusal.too_many_stops }
+  listed.map(argument => stop(argument) else fail ImportRefusal.bad_stops)
 }
 
 // A stop's number comes before its percentages or after them.
-fn stop(argument: [Token]) -> (F64, List<F64>)? {
-  match argument {
+fn stop(argument: [Token]) -> WrittenStop? {
+  (height, percents): (F64, List<F64>) = match argument {
     [:number(progress, "")] => (progress, [])
     [:number(progress, ""), :number(at, "%")] | [:number(at, "%"), :number(progress, "")] =>
       (progress, [at])
     [:number(progress, ""), :number(from, "%"), :number(to, "%")] => (progress, [from, to])
     [:number(from, "%"), :number(to, "%"), :number(progress, "")] => (progress, [from, to])
-    else => none
-  }
-}
-
-// Keeps just what's played. That leaves out a stop which no line leads to, if the next is at the
-// same time. The second stop is never left out, since a browser waits there if it shares the first
-// one's time.
-fn corners(spots: [Spot]) -> Corners? {
-  var played: List<Spot> = [spot_at(spots, 0.0)]
-  for i, spot in spots {
-    is_passed_over =
-      i != 1 and i < spots.size - 1 and spots[max(i - 1, 0)].time == spots[i + 1].time
-    if 0.0 < spot.time <= 1.0 and not is_passed_over { played.push(spot) }
+    else => return none
   }
 
-  played.push(spot_at(spots, 1.0))
-  var kept = List<(Fraction, Height)>()
-  for spot in played {
-    corner = (try Fraction.of(spot.time), try Height.of(spot.progress))
-    if kept.last() != corner { kept.push(corner) }
-  }
-
-  Corners.of(kept)
-}
-
-// CSS carries the first line and the last on beyond their stops.
-fn spot_at(spots: [Spot], time: F64) -> Spot {
-  passed = spots[1..spots.size - 1].count(spot => spot.time <= time)
-  (from, to) = (spots[passed], spots[passed + 1])
-  if from.time == to.time { return Spot { ..to, time } }
-  base = if time < to.time { from } else { to }
-  if base.time == time { return Spot { ..base, time } }
-  Spot { time, progress: base.progress + (time - base.time) * from.slope_to(to) }
+  if not percents.all(percent => percent.is_finite()) { return none }
+  WrittenStop { progress: height, percents }
 }
