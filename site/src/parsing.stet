@@ -27,10 +27,9 @@ pub fn easing_in(text: [Token]) -> Easing {
   }
 }
 
-// A keyword that's a label, or is given a value by `=`, is only the name of a setting.
 fn begins_easing(text: [Token]) -> Bool {
+  if tokens.begins_with_setting_name(text) { return false }
   match text {
-    [:name(_), :mark('='), ..] | [:name(_), :mark('"' | '\''), :mark('='), ..] => false
     [:call("cubic-bezier" | "linear" | "spring" | "steps"), ..] => true
     [:name("step-start" | "step-end"), ..] => true
     [:name(name), ..] => keyword(name) is not none

@@ -1,7 +1,7 @@
 // Cuts text into names and numbers, much as CSS does.
 
-// A call is a name with an opening bracket straight after it. A label has a colon there, or after
-// its closing quote. A bare number's unit is empty.
+// A call is a name with an opening bracket straight after it, and a label is one with a colon. A
+// bare number's unit is empty.
 pub type Token = name(Text) | call(Text) | label(Text) | number(amount: F64, unit: Text) | mark(u8)
 
 const digits = ascii_set("0123456789")
@@ -43,11 +43,27 @@ fn first_token(bytes: [u8]) -> (Token, Int) {
   size = name_size(bytes)
   if size == 0 { return (:mark(bytes[0]), 1) }
   name = bytes[..size].utf8_lossy()
-  match bytes[size..] {
-    ['(', ..] => (:call(name), size + 1)
-    [':', ..] => (:label(name), size + 1)
-    ['"' | '\'', ':', ..] => (:label(name), size + 2)
-    else => (:name(name), size)
+  if bytes.get(size) == '(' { return (:call(name), size + 1) }
+  if label_ending(bytes[size..]) is some(ending) { return (:label(name), size + ending) }
+  (:name(name), size)
+}
+
+// A name is a setting's when a colon follows it directly, or when `=` comes next. Either may come
+// after its closing quote.
+pub fn begins_with_setting_name(tokens: [Token]) -> Bool {
+  match tokens {
+    [:label(_), ..] => true
+    [:name(_), :mark('='), ..] | [:name(_), :mark('"' | '\''), :mark('='), ..] => true
+    else => false
+  }
+}
+
+// Only the bytes show that a colon follows directly. This returns how many of them that takes.
+fn label_ending(after_name: [u8]) -> Int? {
+  match after_name {
+    [':', ..] => 1
+    ['"' | '\'', ':', ..] => 2
+    else => none
   }
 }
 

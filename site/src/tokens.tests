@@ -11,6 +11,16 @@ test "a name is only a label if its colon follows directly" {
   ]
 }
 
+test "a name is a setting's if a colon follows directly, or an equals sign comes next" {
+  for text in ["a:", `a":`, "a':", "a=", "a /* b */ =", `a" =`] {
+    expect begins_with_setting_name(of(text))
+  }
+
+  for text in ["", "a", "a :", `a" :`, "a b =", "a(=", "1 ="] {
+    expect not begins_with_setting_name(of(text))
+  }
+}
+
 test "a comment is left out, but still parts what's on its two sides" {
   text = each("a/* c */b", "a/**/b", "a/*/ c */b", "a // c\nb", "a b /* c", "a b // c")
   expect of(text) == [:name("a"), :name("b")]
