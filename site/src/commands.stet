@@ -1,6 +1,7 @@
 // The page's keyboard shortcuts, and the help that lists them.
 import widgets/dialog
 import widgets/shortcuts { Command }
+import ./dragging
 import ./playback
 import ./spot { to_thousandths }
 import ./workshop
@@ -26,7 +27,7 @@ var listener = shortcuts.Listener()
 var shows_help = false
 
 pub fn press_key(event: KeyEvent) {
-  if event.key == "Escape" { return workshop.cancel_drag() }
+  if event.key == "Escape" { return dragging.end() }
   chosen = @listener.press(event, commands + second_keys) else return
   match chosen {
     :undo => workshop.undo_change()

@@ -1,8 +1,5 @@
 import test_tabs { BrowserTab, css, role, wait }
-import ./driving {
-  curve_measures, drawn_curve, enter, jolts, nth_knob, open_curve, open_page, panel_path, point_at,
-  pull,
-}
+import ./driving { curve_measures, drawn_curve, enter, jolts, nth_knob, open_curve, open_page, panel_path, point_at, pull }
 import ./samples { scattered }
 
 with test_tabs

@@ -1,6 +1,7 @@
 // A point or a handle on the graph, which the pointer or the arrow keys can move.
 import page
 import ./drag { Pointer }
+import ./dragging
 import ./grip { Grip }
 import ./inspector
 import ./scale { Scale, percent_from_left }
@@ -12,10 +13,10 @@ var pointer_id = 0
 
 // A button that's let go in another window may never be reported.
 task cancel_on_blur {
-  run while workshop.is_dragging
+  run while dragging.is_under_way
 
   await Window.wait_for(["blur"])
-  workshop.cancel_drag()
+  dragging.end()
 }
 
 pub view Knob(grip: Grip, spot: Spot, scale: Scale) {
@@ -32,9 +33,9 @@ pub view Knob(grip: Grip, spot: Spot, scale: Scale) {
     on.click={workshop.select(grip.index)}
     on.keydown={press_key(grip, event)}
     on.pointerdown={take_hold(grip, event)}
-    on.pointermove={if is_holding(event) and on_plot(event) is some(at) { workshop.drag_to(at) }}
-    on.pointerup={if is_holding(event) { workshop.end_drag() }}
-    on.pointercancel={if is_holding(event) { workshop.cancel_drag() }}
+    on.pointermove={if is_holding(event) { follow_pointer(event) }}
+    on.pointerup={if is_holding(event) { workshop.drop_dragged() }}
+    on.pointercancel={if is_holding(event) { dragging.end() }}
   ></button>
 }
 
@@ -47,15 +48,21 @@ fn label(grip: Grip) -> Text {
 }
 
 fn take_hold(grip: Grip, event: PointerEvent) {
-  if event.button != 0 or (workshop.is_dragging and event.id != @pointer_id) { return }
+  if event.button != 0 or (dragging.is_under_way and event.id != @pointer_id) { return }
   @pointer_id = event.id
-  workshop.begin_drag(grip, on_plot(event) else return)
+  dragging.begin(workshop.design.curve, grip, on_plot(event) else return)
 
   // A finger doesn't move the focus by itself, so an entry in a field would never be finished.
   if event.touch or event.pen { Window.focus_match(".knob[aria-label='{label(grip)}']", 0) }
 }
 
-fn is_holding(event: PointerEvent) -> Bool { workshop.is_dragging and event.id == @pointer_id }
+// A press alone doesn't select its point, since a field may still hold an entry for the last one.
+fn follow_pointer(event: PointerEvent) {
+  pointer = on_plot(event) else return
+  if dragging.move_to(pointer, workshop.scale) is some(moved) { workshop.select(moved.index) }
+}
+
+fn is_holding(event: PointerEvent) -> Bool { dragging.is_under_way and event.id == @pointer_id }
 
 fn on_plot(event: PointerEvent) -> Pointer? {
   plot = try page.rect("#curve-plot")

@@ -1,5 +1,6 @@
 import icons { Icon }
 import ./commands
+import ./history
 import ./icon_button { IconButton }
 import ./import_box
 import ./paths
@@ -19,13 +20,13 @@ pub view Toolbar() {
       <IconButton
         label="Undo"
         icon={icons.undo_2}
-        disabled={not workshop.can_undo}
+        disabled={not history.can_undo}
         on.click={workshop.undo_change()}
       />
       <IconButton
         label="Redo"
         icon={icons.redo_2}
-        disabled={not workshop.can_redo}
+        disabled={not history.can_redo}
         on.click={workshop.redo_change()}
       />
       <IconButton label="Help" icon={icons.circle_question_mark} on.click={commands.show_help()}/>

@@ -1,50 +1,29 @@
 // The design that's being worked on, and what follows from it.
-import storage
-import extra/undo { History }
 import widgets/dialog
 import widgets/toasts
 import ./curve { Curve }
 import ./design { Design, max_band }
-import ./drag { Drag, Pointer }
+import ./dragging
 import ./duration { nearest_duration }
 import ./focus
 import ./grip { Grip }
+import ./history { Run }
 import ./importing
 import ./joins
 import ./knot { Style }
 import ./motion { Motion }
 import ./presets { Preset }
+import ./saving
 import ./scale { Scale }
 import ./split
 import ./spot { from_thousandths }
 import ./stop { Tolerance }
 import ./stops { Stops }
 
-// A run of small changes of the same kind is one step to undo.
-type Run = nudging(Grip) | sliding
-
-// Only this area outlasts a crash of the browser.
-live saved =
-  storage.slot("design", Design.first(), area: :unsent, on.outside_change: forget_history())
-
-// Earlier versions of the page saved here. This stands in until the first change.
-live saved_earlier = storage.slot("design", Design.first())
-
-var history = History<Design>.new()
-var latest_run: Run? = none
-
-// A drag only changes the design when it ends, so one that's interrupted leaves no trace.
-var drag: Drag? = none
 var chosen_index = 1
 
-live is_unreadable = @saved.found is none and (@saved.is_unreadable or @saved_earlier.is_unreadable)
-live stand_in = if @is_unreadable { Design.first() } else { @saved_earlier.value }
-
-pub live design = @saved.found else @stand_in
-pub live can_undo = @history.can_undo()
-pub live can_redo = @history.can_redo()
-pub live is_dragging = @drag is not none
-pub live curve = @drag?.curve else @design.curve
+pub live design = saving.design
+pub live curve = dragging.curve else @design.curve
 pub live selected = min(@chosen_index, @curve.points.size - 1)
 pub live duration = @design.duration
 pub live motion = Motion(@curve)
@@ -61,44 +40,29 @@ pub live original = @original_easing?.motion()
 // The scale follows the design and not the drag, so the graph holds still under the pointer.
 pub live scale = Scale.of_curve(@design.curve, original: @original)
 
-task report_unreadable {
-  run while @is_unreadable
-
-  message = "Your saved design couldn't be read, so the page has started afresh."
-  toasts.show(message, kind: :warning, duration: 0s)
-}
-
 // Every change comes through here.
 fn change(next: Design, run: Run? = none) {
-  @drag = @drag?.carried_to(next.curve)
+  dragging.carry_to(next.curve)
   if next == @design { return }
-  if run is none or run != @latest_run { @history.record(@design) }
-  @latest_run = run
-  @saved.set(next)
+  history.record(@design, run)
+  saving.save(next)
 }
 
 pub fn undo_change() {
-  if @is_dragging { return cancel_drag() }
-  var earlier = copy @design
-  if @history.undo(edit earlier) { restore(earlier) }
+  if dragging.is_under_way { return dragging.end() }
+  restore(history.step_back(@design) else return)
 }
 
-pub fn redo_change() {
-  var later = copy @design
-  if @history.redo(edit later) { restore(later) }
-}
+pub fn redo_change() { restore(history.step_forward(@design) else return) }
 
 fn restore(version: Design) {
-  @drag = none
-  @latest_run = none
-  @saved.set(version)
+  dragging.end()
+  saving.save(version)
 }
 
-// Once another tab has changed the design, an undo or a drop here would erase its work.
-fn forget_history() {
-  @drag = none
-  @latest_run = none
-  @history.clear()
+pub fn drop_dragged() {
+  set_curve(@curve)
+  dragging.end()
 }
 
 // A fraction is rounded down, so that a jump over the limit that was typed is always flagged.
@@ -180,21 +144,3 @@ pub fn nudge(focused: Grip, later: F64, higher: F64) {
   next = grip.pulled(@curve, grip.spot(@curve).moved(later, higher))
   change(Design { ..@design, curve: next }, run: :nudging(grip))
 }
-
-pub fn begin_drag(grip: Grip, pointer: Pointer) { @drag = Drag(@design.curve, grip, pointer) }
-
-// A press alone doesn't select its point, since a field may still hold an entry for the last one.
-pub fn drag_to(pointer: Pointer) {
-  shown = @scale
-  if edit @drag is some(drag) {
-    drag.move_to(pointer, shown)
-    if drag.has_moved { @chosen_index = drag.grip.index }
-  }
-}
-
-pub fn end_drag() {
-  set_curve(@curve)
-  @drag = none
-}
-
-pub fn cancel_drag() { @drag = none }
