@@ -3,6 +3,7 @@ import widgets/dialog
 import widgets/shortcuts { Command }
 import ./dragging
 import ./playback
+import ./points
 import ./spot { to_thousandths }
 import ./workshop
 
@@ -32,9 +33,9 @@ pub fn press_key(event: KeyEvent) {
   match chosen {
     :undo => workshop.undo_change()
     :redo => workshop.redo_change()
-    :add_point => workshop.add_point_in_widest_segment()
-    :add_at_playhead => workshop.add_point(to_thousandths(playback.time))
-    :remove_point => workshop.remove_point()
+    :add_point => points.add_in_widest_segment()
+    :add_at_playhead => points.add(to_thousandths(playback.time))
+    :remove_point => points.remove_selected()
     :play => playback.toggle()
     :help => show_help()
   }

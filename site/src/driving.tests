@@ -76,6 +76,12 @@ pub fn curve_measures(tab: BrowserTab) -> List<Text> { tab.texts(css(".report dd
 // The Export card's overshoot and settling time, each followed by its detail.
 pub fn stops_measures(tab: BrowserTab) -> List<Text> { tab.texts(css(".export dd")) }
 
+// The selected point's name, time, progress and two speeds, as the inspector shows them.
+pub fn point_figures(tab: BrowserTab) -> List<Text> {
+  labels = ["Time", "Progress", "Speed before", "Speed after"]
+  tab.texts(css(".inspector h3")) + labels.map(label => tab.value(label))
+}
+
 // The target for a point or a handle, counting from 1 in the order that Tab reaches them.
 pub fn nth_knob(place: Int) -> Text { css(":nth-child({place} of .knob)") }
 

@@ -1,6 +1,7 @@
 import browser
 import ./duration { nearest_duration }
 import ./number_field { NumberField }
+import ./settings
 import ./tokens
 import ./workshop
 
@@ -10,7 +11,7 @@ pub view DurationField() {
       label="Duration"
       unit="ms"
       number={F64(workshop.duration)}
-      on.enter={workshop.set_duration(value)}
+      on.enter={settings.set_duration(value)}
     />
   </div>
 }

@@ -11,6 +11,8 @@ import ./knob { Knob }
 import ./original { Comparison, OriginalLine }
 import ./paths
 import ./playback
+import ./points
+import ./selection
 import ./spot { Spot, to_thousandths }
 import ./workshop
 
@@ -40,7 +42,7 @@ pub view Editor() {
           <path class="stop-dots" d={paths.dots(workshop.stops.spots())}/>
         }
         for index, point in workshop.curve.points key index {
-          <path class="arms" class.selected={index == workshop.selected} d={arms(index, point)}/>
+          <path class="arms" class.selected={index == selection.index} d={arms(index, point)}/>
         }
       </Drawing>
       if workshop.original is some(original) { <OriginalLine original={original} scale={@scale}/> }
@@ -67,7 +69,7 @@ fn stay_on_knob(event: PointerEvent) {
 }
 
 fn add_point_under(event: PointerEvent) {
-  if event.target_is_self { workshop.add_point(to_thousandths(event.x / event.width)) }
+  if event.target_is_self { points.add(to_thousandths(event.x / event.width)) }
 }
 
 fn sides(index: Int) -> List<Side> {

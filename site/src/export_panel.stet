@@ -7,6 +7,7 @@ import ./figures
 import ./formats { Format }
 import ./measure { Measures, Overshoot, Settling }
 import ./motion { Motion }
+import ./settings
 import ./spot { from_thousandths }
 import ./stop { max_tolerance, min_tolerance }
 import ./workshop
@@ -81,7 +82,7 @@ view ToleranceSlider() {
       min={min_tolerance}
       max={max_tolerance}
       value={@tolerance}
-      on.input={workshop.set_tolerance(value)}
+      on.input={settings.set_tolerance(value)}
     />
   </label>
 }
@@ -94,7 +95,7 @@ view RoundFigures() {
       type="checkbox"
       role="switch"
       checked={@is_on}
-      on.change={workshop.set_round_figures(checked)}
+      on.change={settings.set_round_figures(checked)}
     />
     "Round figures"
   </label>

@@ -1,6 +1,9 @@
 import test_tabs { BrowserTab, css }
 import ./design { Design }
-import ./driving { copy_code, copy_code_as, curve_measures, drawn_curve, enter, jolts, on_one_line, open_curve, open_design, open_on_phone, open_page, path, pull, stops_measures, style }
+import ./driving {
+  copy_code, copy_code_as, curve_measures, drawn_curve, enter, jolts, on_one_line, open_curve,
+  open_design, open_on_phone, open_page, path, pull, stops_measures, style,
+}
 import ./samples { one_segment, zigzag }
 
 with test_tabs

@@ -1,5 +1,8 @@
 import test_tabs { BrowserTab, css }
-import ./driving { copy_code_as, curve_measures, drawn_curve, ease_path, enter, import_text, jolts, open_on_phone, open_page, panel_path, path }
+import ./driving {
+  copy_code_as, curve_measures, drawn_curve, ease_path, enter, import_text, jolts, open_on_phone,
+  open_page, panel_path, path,
+}
 
 with test_tabs
 

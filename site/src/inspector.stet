@@ -5,12 +5,14 @@ import ./curve { Side }
 import ./icon_button { IconButton }
 import ./joins
 import ./number_field { NumberField }
+import ./points
+import ./selection
 import ./spot { to_thousandths }
 import ./workshop
 
 var inspector: HTMLElement? = none
 
-live index = workshop.selected
+live index = selection.index
 live point = workshop.curve.points[@index]
 live is_pinned = not workshop.curve.is_inner(@index)
 
@@ -34,16 +36,12 @@ pub action focus_fields() {
 
 pub view PointButtons() {
   <div class="buttons">
-    <IconButton
-      label="Add a point"
-      icon={icons.plus}
-      on.click={workshop.add_point_in_widest_segment()}
-    />
+    <IconButton label="Add a point" icon={icons.plus} on.click={points.add_in_widest_segment()}/>
     <IconButton
       label="Remove this point"
       icon={icons.trash_2}
       disabled={@is_pinned}
-      on.click={workshop.remove_point()}
+      on.click={points.remove_selected()}
     />
   </div>
 }
@@ -75,7 +73,7 @@ view Fields() {
       data-tip="Both handles turn together"
       checked={@point.is_linked}
       disabled={@is_pinned}
-      on.change={if checked { workshop.smooth(@index) } else { unlink() }}
+      on.change={if checked { points.smooth(@index) } else { unlink() }}
     />
   </label>
 }

@@ -1,20 +1,18 @@
 import test_tabs { BrowserTab, css, role, wait }
-import ./driving { curve_measures, drawn_curve, enter, jolts, nth_knob, open_curve, open_page, panel_path, point_at, pull }
+import ./driving {
+  curve_measures, drawn_curve, enter, jolts, nth_knob, open_curve, open_page, panel_path, point_at,
+  point_figures, pull,
+}
 import ./samples { scattered }
 
 with test_tabs
 
-fn figures(tab: BrowserTab) -> List<Text> {
-  labels = ["Time", "Progress", "Speed before", "Speed after"]
-  tab.texts(css(".inspector h3")) + labels.map(label => tab.value(label))
-}
-
 test "it shows the point that was clicked" {
   tab = open_page()
   tab.click("Point 3")
-  expect figures(tab) == ["Point 3", "68", "94", "-138", "75"]
+  expect point_figures(tab) == ["Point 3", "68", "94", "-138", "75"]
   tab.click("Point 4")
-  expect figures(tab) == ["Finish", "100", "100", "0", "0"]
+  expect point_figures(tab) == ["Finish", "100", "100", "0", "0"]
   expect ["Time", "Progress", "Speed after", "Remove this point"].all(name => tab.is_disabled(name))
   expect drawn_curve(tab) == panel_path
 }
@@ -24,7 +22,7 @@ test "a typed figure is taken, or the nearest that's allowed" {
   enter(tab, "Progress", "112.5")
   enter(tab, "Time", "99999999999999999999")
   enter(tab, "Speed after", "-50")
-  expect figures(tab) == ["Point 2", "67", "112.5", "-50", "-50"]
+  expect point_figures(tab) == ["Point 2", "67", "112.5", "-50", "-50"]
   expect drawn_curve(tab).contains(" 450,-1213 670,-1125 ")
 }
 
@@ -47,27 +45,19 @@ test "handles turn separately until the point is kept smooth" {
   enter(tab, "Speed after", "-310")
   expect tab.value("Speed before") == "0"
   tab.click("Keep smooth")
-  expect figures(tab) == ["Point 2", "40", "118", "-90", "-90"]
+  expect point_figures(tab) == ["Point 2", "40", "118", "-90", "-90"]
 }
 
 test "points are added in the widest gap, and removed" {
   tab = open_page()
   tab.click("Steady")
   tab.click("Add a point")
-  expect figures(tab) == ["Point 2", "50", "50", "125", "125"]
+  expect point_figures(tab) == ["Point 2", "50", "50", "125", "125"]
   tab.click("Remove this point")
   expect tab.count(css(".point")) == 2 and tab.is_disabled("Remove this point")
   for _ in 0..23 { tab.click("Add a point") }
 
   expect tab.count(css(".point")) == 24 and tab.is_visible("A curve can have at most 24 points.")
-}
-
-test "a double click adds a point at that time, unless it's on a knob" {
-  tab = open_page()
-  tab.double_click("Handle after point 1")
-  expect drawn_curve(tab) == panel_path
-  tab.double_click(css("#curve-plot"))
-  expect tab.count(css(".point")) == 5 and figures(tab)[..2] == ["Point 3", "50"]
 }
 
 // Presses Tab until the focus is on this control.
@@ -85,7 +75,7 @@ test "the keyboard alone can turn a smooth point into a corner" {
   tab.press_in("Point 2", "enter")
   tab_to(tab, "Keep smooth")
   tab.press("space")
-  expect figures(tab)[0] == "Point 2" and not tab.is_checked("Keep smooth")
+  expect point_figures(tab)[0] == "Point 2" and not tab.is_checked("Keep smooth")
 }
 
 test "from any knob, the keyboard reaches every field that a click on it offers" {
@@ -95,11 +85,11 @@ test "from any knob, the keyboard reaches every field that a click on it offers"
   for place in 1..=tab.count(css(".knob")) {
     knob = nth_knob(place)
     tab.click(knob)
-    (shown, offered) = (figures(tab), fields.filter(field => tab.is_enabled(field)))
+    (shown, offered) = (point_figures(tab), fields.filter(field => tab.is_enabled(field)))
     tab.press_in(knob, "enter")
     for field in offered { tab_to(tab, field) }
 
-    expect figures(tab) == shown and not offered.is_empty()
+    expect point_figures(tab) == shown and not offered.is_empty()
   }
 
   expect tab.is_disabled("Undo")
@@ -141,7 +131,7 @@ test "a time that's typed after Enter replaces the old one, and is one step to u
   tab = open_page()
   tab.click("Point 2")
   press_keys(tab, "enter 3 0 enter")
-  expect figures(tab)[..3] == ["Point 2", "30", "118"]
+  expect point_figures(tab)[..3] == ["Point 2", "30", "118"]
   expect curve_measures(tab)[..2] == ["18%", "at 240 ms"]
   tab.click("Undo")
   expect drawn_curve(tab) == panel_path and tab.is_disabled("Undo")
@@ -151,23 +141,23 @@ test "it replaces the time of a point that she has just added" {
   tab = open_page()
   tab.click("Point 3")
   press_keys(tab, "a shift+up enter 2 5 enter")
-  expect figures(tab)[..3] == ["Point 2", "25", "79.3"]
+  expect point_figures(tab)[..3] == ["Point 2", "25", "79.3"]
   tab.click("Point 3")
-  expect figures(tab)[..3] == ["Point 3", "40", "118"]
+  expect point_figures(tab)[..3] == ["Point 3", "40", "118"]
 }
 
 test "Tab goes on from there to replace the progress" {
   tab = open_page()
   tab.click("Point 2")
   press_keys(tab, "enter 3 0 tab 1 1 0 enter")
-  expect figures(tab)[..3] == ["Point 2", "30", "110"]
+  expect point_figures(tab)[..3] == ["Point 2", "30", "110"]
 }
 
 test "it replaces the time after Enter on a handle" {
   tab = open_page()
   tab.click("Handle after point 3")
   press_keys(tab, "enter 7 0 enter")
-  expect figures(tab)[..3] == ["Point 3", "70", "94"]
+  expect point_figures(tab)[..3] == ["Point 3", "70", "94"]
 }
 
 test "it replaces the speed at the finish and at the start" {
@@ -188,14 +178,14 @@ test "Enter twice changes nothing, and the figure is replaced on her next visit 
   expect drawn_curve(tab) == panel_path and tab.is_disabled("Undo")
   tab.click("Point 2")
   press_keys(tab, "up enter 3 5 enter")
-  expect figures(tab)[..3] == ["Point 2", "35", "118.5"]
+  expect point_figures(tab)[..3] == ["Point 2", "35", "118.5"]
 }
 
 test "an arrow key after Enter lets her edit the old figure" {
   tab = open_page()
   tab.click("Point 2")
   press_keys(tab, "enter right . 5 enter")
-  expect figures(tab)[..3] == ["Point 2", "40.5", "118"]
+  expect point_figures(tab)[..3] == ["Point 2", "40.5", "118"]
 }
 
 // From the knob that she's on, this goes to its figures and types one, and then undoes the entry.
@@ -270,7 +260,7 @@ test "it's the whole entry though the old figure changes before she types" {
   tab.pointer_up()
   expect tab.value("Time") == "45.5"
   press_keys(tab, "3 7 enter")
-  expect figures(tab)[..3] == ["Point 2", "37", "60"]
+  expect point_figures(tab)[..3] == ["Point 2", "37", "60"]
 }
 
 test "a click in a field doesn't select its figure, even after Enter has been there" {

@@ -2,6 +2,8 @@
 import icons { Icon }
 import ./joins { Join }
 import ./number_field { NumberField }
+import ./points
+import ./settings
 import ./workshop
 
 pub view JoltList() {
@@ -14,7 +16,7 @@ pub view JoltList() {
       label="Jolt limit"
       unit="%/s"
       number={F64(workshop.design.jolt_limit)}
-      on.enter={workshop.set_jolt_limit(value)}
+      on.enter={settings.set_jolt_limit(value)}
     />
   </header>
   <ul class="jolts" tabindex="-1" aria-label="Jolts">
@@ -36,7 +38,7 @@ view Jolt(index: Int, join: Join) {
       <strong>"{@name} jumps by {join.jump} %/s"</strong>
       <p class="hint">"From {join.before} to {join.after} %/s"</p>
     </div>
-    <button class="small" aria-label="Smooth {@name}" on.click={workshop.smooth(index)}>
+    <button class="small" aria-label="Smooth {@name}" on.click={points.smooth(index)}>
       "Smooth"
     </button>
   </li>

@@ -1,6 +1,9 @@
 import test_tabs { BrowserTab, css }
 import ./design { Design }
-import ./driving { copy_code, curve_measures, drawn_curve, enter, import_text, jolts, on_one_line, open_design, open_page, path, place, pull }
+import ./driving {
+  copy_code, curve_measures, drawn_curve, enter, import_text, jolts, on_one_line, open_design,
+  open_page, path, place, pull,
+}
 import ./samples { scattered }
 
 with test_tabs

@@ -4,7 +4,9 @@ import ./drag { Pointer }
 import ./dragging
 import ./grip { Grip }
 import ./inspector
+import ./points
 import ./scale { Scale, percent_from_left }
+import ./selection
 import ./spot { Spot }
 import ./workshop
 
@@ -25,12 +27,12 @@ pub view Knob(grip: Grip, spot: Spot, scale: Scale) {
     class.point={grip.side is none}
     class.handle={grip.side is not none}
     class.pinned={grip.side is none and not workshop.curve.is_inner(grip.index)}
-    class.selected={grip.index == workshop.selected}
+    class.selected={grip.index == selection.index}
     aria-label={label(grip)}
     style.left="{percent_from_left(spot.time)}%"
     style.top="{scale.percent_from_top(spot.progress)}%"
-    on.focus={workshop.select(grip.index)}
-    on.click={workshop.select(grip.index)}
+    on.focus={selection.select(grip.index)}
+    on.click={selection.select(grip.index)}
     on.keydown={press_key(grip, event)}
     on.pointerdown={take_hold(grip, event)}
     on.pointermove={if is_holding(event) { follow_pointer(event) }}
@@ -59,7 +61,7 @@ fn take_hold(grip: Grip, event: PointerEvent) {
 // A press alone doesn't select its point, since a field may still hold an entry for the last one.
 fn follow_pointer(event: PointerEvent) {
   pointer = on_plot(event) else return
-  if dragging.move_to(pointer, workshop.scale) is some(moved) { workshop.select(moved.index) }
+  if dragging.move_to(pointer, workshop.scale) is some(moved) { selection.select(moved.index) }
 }
 
 fn is_holding(event: PointerEvent) -> Bool { dragging.is_under_way and event.id == @pointer_id }
@@ -78,10 +80,10 @@ fn on_plot(event: PointerEvent) -> Pointer? {
 fn press_key(grip: Grip, event: KeyEvent) {
   step = if event.shift { 0.05 } else { 0.005 }
   match event.key {
-    "ArrowLeft" => workshop.nudge(grip, -step, 0.0)
-    "ArrowRight" => workshop.nudge(grip, step, 0.0)
-    "ArrowUp" => workshop.nudge(grip, 0.0, step)
-    "ArrowDown" => workshop.nudge(grip, 0.0, -step)
+    "ArrowLeft" => points.nudge(grip, -step, 0.0)
+    "ArrowRight" => points.nudge(grip, step, 0.0)
+    "ArrowUp" => points.nudge(grip, 0.0, step)
+    "ArrowDown" => points.nudge(grip, 0.0, -step)
     "Enter" => inspector.focus_fields()
     else => return
   }

@@ -1,5 +1,8 @@
 import test_tabs { BrowserTab, css }
-import ./driving { copy_code_as, drawn_curve, ease_path, enter, follow_link, import_text, link_to, open_page, path, pull, style }
+import ./driving {
+  copy_code_as, drawn_curve, ease_path, enter, follow_link, import_text, link_to, open_page, path,
+  pull, style,
+}
 
 with test_tabs
 

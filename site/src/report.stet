@@ -4,6 +4,7 @@ import ./figures
 import ./jolt_list { JoltList }
 import ./measure { Measure, Measures, Overshoot, Settling, at }
 import ./number_field { NumberField }
+import ./settings
 import ./workshop
 
 pub view Report() {
@@ -17,7 +18,7 @@ pub view Report() {
         label="Settled within"
         unit="%"
         number={F64(workshop.design.band) / 10.0}
-        on.enter={workshop.set_band(value)}
+        on.enter={settings.set_band(value)}
       />
     </header>
     <Measures>

@@ -28,7 +28,7 @@ task open_link {
   fragment = router.fragment()
   code = fragment.strip_prefix(prefix) else return
   if read(code) is some(shared) {
-    if await may_replace_with(shared) { workshop.open(shared) }
+    if await may_replace_with(shared) { workshop.change(shared) }
   } else {
     toasts.show("That link is damaged, so its curve wasn't opened.", kind: :error)
   }

@@ -1,5 +1,8 @@
 import test_tabs { css }
-import ./driving { copied_link, drawn_curve, ease_path, enter, follow_link, link_to, open_design, open_page, panel_path }
+import ./driving {
+  copied_link, drawn_curve, ease_path, enter, follow_link, link_to, open_design, open_page,
+  panel_path,
+}
 import ./paths
 import ./samples { scattered }
 

@@ -1,4 +1,5 @@
 import icons { Icon }
+import widgets/dialog
 import ./commands
 import ./history
 import ./icon_button { IconButton }
@@ -44,11 +45,27 @@ view PresetButton(preset: Preset) {
   <button
     class="ghost"
     aria-pressed={workshop.curve == preset.curve()}
-    on.click={workshop.start_from(preset)}
+    on.click={start_from(preset)}
   >
     <svg viewBox="0 -1350 1000 1550" preserveAspectRatio="none" aria-hidden="true">
       <path d={paths.of_curve(preset.curve())}/>
     </svg>
     {preset.label}
   </button>
+}
+
+action start_from(preset: Preset) {
+  skip if running
+
+  if await may_replace_with(preset) { workshop.set_curve(preset.curve()) }
+}
+
+fn may_replace_with(preset: Preset) -> Bool {
+  if Preset.all.any(other => other.curve() == workshop.design.curve) { return true }
+  await dialog.confirm(
+    "Start from {preset.label}?",
+    detail: "It will replace the curve that you were working on.",
+    accept: "Replace it",
+    decline: "Keep mine",
+  )
 }

@@ -1,5 +1,5 @@
 import test_tabs { BrowserTab, css }
-import ./driving { drawn_curve, enter, open_curve, open_page }
+import ./driving { drawn_curve, enter, open_curve, open_page, panel_path, point_at, point_figures }
 import ./samples { sharp, tall }
 
 with test_tabs
@@ -46,4 +46,26 @@ test "a point is refused at half a percent from another, and added at a whole pe
   add_at(tab, 0.41)
   expect tab.count(css(".point")) == 5
   expect (tab.value("Time"), tab.value("Progress")) == ("41", "117.9")
+}
+
+test "a double click adds a point at that time, unless it's on a knob" {
+  tab = open_page()
+  tab.double_click("Handle after point 1")
+  expect drawn_curve(tab) == panel_path
+  tab.double_click(css("#curve-plot"))
+  expect tab.count(css(".point")) == 5 and point_figures(tab)[..2] == ["Point 3", "50"]
+}
+
+test "the keyboard can add a point at a chosen time, as a double click can" {
+  tab = open_page()
+  for time in [0.1, 0.55, 0.9] {
+    point_at(tab, time, 0.3)
+    tab.double_click(css("#curve-plot"))
+    expect tab.count(css(".point")) == 5
+    tab.click("Undo")
+    tab.type("Playhead", "{time}")
+    tab.press_in("Playhead", "i")
+    expect tab.count(css(".point")) == 5 and tab.value("Time") == (time * 100.0).to_fixed(0)
+    tab.click("Undo")
+  }
 }
