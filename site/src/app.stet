@@ -1,9 +1,11 @@
+import browser
 import widgets/dialog
 import widgets/toasts
 import widgets/tooltips
 import ./commands
 import ./editor { Editor }
 import ./export_panel { ExportPanel }
+import ./focus
 import ./import_box { ImportBox }
 import ./preview { Preview }
 import ./report { Report }
@@ -11,7 +13,7 @@ import ./speed_graph { SpeedGraph }
 import ./toolbar { Toolbar }
 
 view Page() {
-  <div class="workshop" on.keydown={commands.press_key(event)}>
+  <div class="workshop" on.mount={focus.attach(element)} on.keydown={commands.press_key(event)}>
     <Toolbar/>
     <main>
       <div class="column">

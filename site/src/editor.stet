@@ -28,7 +28,7 @@ pub view Editor() {
     <div
       class="plot"
       id="curve-plot"
-      on.mousedown={stay_on_knob(event)}
+      on.mousedown={focus.stay_on_knob(event)}
       on.dblclick={add_point_under(event)}
     >
       <Grid scale={@scale}>
@@ -61,11 +61,6 @@ pub view Editor() {
     if workshop.original is some(original) { <Comparison original={original}/> }
     <Inspector/>
   </section>
-}
-
-// A double click would otherwise take her off her point before it had added the new one.
-fn stay_on_knob(event: PointerEvent) {
-  if event.target_is_self and focus.is_on_knob() { event.prevent_default() }
 }
 
 fn add_point_under(event: PointerEvent) {

@@ -1,5 +1,4 @@
 // Exact figures for the selected point, and the buttons that add and remove points.
-import browser
 import icons
 import ./curve { Side }
 import ./icon_button { IconButton }
@@ -10,28 +9,15 @@ import ./selection
 import ./spot { to_thousandths }
 import ./workshop
 
-var inspector: HTMLElement? = none
-
 live index = selection.index
 live point = workshop.curve.points[@index]
 live is_pinned = not workshop.curve.is_inner(@index)
 
 pub view Inspector() {
-  <div class="inspector" role="group" aria-label="Selected point" on.mount={@inspector = element}>
+  <div class="inspector" role="group" aria-label="Selected point" data-figures>
     <h3>{workshop.curve.name_of(@index)}</h3>
     <Fields key={@index}/>
   </div>
-}
-
-// Tab selects each point that it passes, so the keyboard needs this way round them. The whole
-// figure is selected, as Tab would leave it, so that what she types replaces it.
-pub action focus_fields() {
-  restart if running
-
-  await next_draw()
-  field = @inspector?.query_selector("input:enabled") else panic("every point has a figure to set")
-  field.focus()
-  field.select()
 }
 
 pub view PointButtons() {
@@ -70,6 +56,7 @@ view Fields() {
     <input
       type="checkbox"
       role="switch"
+      data-redrawn
       data-tip="Both handles turn together"
       checked={@point.is_linked}
       disabled={@is_pinned}

@@ -38,7 +38,7 @@ view Jolt(index: Int, join: Join) {
       <strong>"{@name} jumps by {join.jump} %/s"</strong>
       <p class="hint">"From {join.before} to {join.after} %/s"</p>
     </div>
-    <button class="small" aria-label="Smooth {@name}" on.click={points.smooth(index)}>
+    <button class="small" data-redrawn aria-label="Smooth {@name}" on.click={points.smooth(index)}>
       "Smooth"
     </button>
   </li>

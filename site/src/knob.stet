@@ -2,8 +2,8 @@
 import page
 import ./drag { Pointer }
 import ./dragging
+import ./focus
 import ./grip { Grip }
-import ./inspector
 import ./points
 import ./scale { Scale, percent_from_left }
 import ./selection
@@ -29,11 +29,12 @@ pub view Knob(grip: Grip, spot: Spot, scale: Scale) {
     class.pinned={grip.side is none and not workshop.curve.is_inner(grip.index)}
     class.selected={grip.index == selection.index}
     aria-label={label(grip)}
+    data-knob={focus.knob_mark(grip)}
     style.left="{percent_from_left(spot.time)}%"
     style.top="{scale.percent_from_top(spot.progress)}%"
     on.focus={selection.select(grip.index)}
     on.click={selection.select(grip.index)}
-    on.keydown={press_key(grip, event)}
+    on.keydown={press_key(focus.grip_for_keys(grip), event)}
     on.pointerdown={take_hold(grip, event)}
     on.pointermove={if is_holding(event) { follow_pointer(event) }}
     on.pointerup={if is_holding(event) { workshop.drop_dragged() }}
@@ -53,9 +54,7 @@ fn take_hold(grip: Grip, event: PointerEvent) {
   if event.button != 0 or (dragging.is_under_way and event.id != @pointer_id) { return }
   @pointer_id = event.id
   dragging.begin(workshop.design.curve, grip, on_plot(event) else return)
-
-  // A finger doesn't move the focus by itself, so an entry in a field would never be finished.
-  if event.touch or event.pen { Window.focus_match(".knob[aria-label='{label(grip)}']", 0) }
+  if event.touch or event.pen { focus.follow_touch(grip) }
 }
 
 // A press alone doesn't select its point, since a field may still hold an entry for the last one.
@@ -84,7 +83,7 @@ fn press_key(grip: Grip, event: KeyEvent) {
     "ArrowRight" => points.nudge(grip, step, 0.0)
     "ArrowUp" => points.nudge(grip, 0.0, step)
     "ArrowDown" => points.nudge(grip, 0.0, -step)
-    "Enter" => inspector.focus_fields()
+    "Enter" => focus.go_to_figures()
     else => return
   }
 

@@ -26,9 +26,7 @@ pub fn remove_selected() { workshop.reshape(it => it.remove_point(selection.inde
 
 pub fn smooth(index: Int) { workshop.reshape(it => it.smooth(index)) }
 
-// The pointer can select one point while the focus is on another, and the keys go by what's shown.
-pub fn nudge(focused: Grip, later: F64, higher: F64) {
-  grip = if focused.index == selection.index { focused } else { Grip { index: selection.index } }
+pub fn nudge(grip: Grip, later: F64, higher: F64) {
   next = grip.pulled(workshop.curve, grip.spot(workshop.curve).moved(later, higher))
   workshop.set_curve(next, run: :nudging(grip))
 }
